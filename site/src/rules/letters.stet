@@ -1,0 +1,24 @@
+// Turns what someone typed into the characters that the searches compare.
+import unicode
+
+// One character as a reader would count it, so "é" and a flag are each one letter.
+pub type Letter = Text
+
+// A line break or a tab becomes a space, so that a phrase is found even where a line wraps.
+pub fn split(typed: Str, ignores_case: Bool = false) -> List<Letter> {
+  var letters = List<Letter>()
+  for grapheme in unicode.graphemes(typed) { letters.push(normalize(grapheme, ignores_case)) }
+
+  letters
+}
+
+fn normalize(grapheme: Str, ignores_case: Bool) -> Letter {
+  if unicode.trim(grapheme).is_empty() { return " " }
+  composed = unicode.nfc(grapheme)
+  if ignores_case { unicode.nfc(unicode.fold_simple(composed)) } else { composed }
+}
+
+// What's drawn on a letter's tile, where a space would look like no letter at all.
+pub fn glyph(letter: Str) -> Text {
+  if letter == " " { "␣" } else { letter }
+}
