@@ -1,0 +1,94 @@
+// The skip tables. Every entry of every table answers one question: given a clue about the passage
+// under the word, what's the shortest slide that doesn't contradict it? The methods differ only in
+// which clue they use.
+//
+// An *offset* counts letters from where the word stood before it slid.
+import ./letters { Letter }
+
+pub type Method = plain | kmp | horspool
+
+pub type Clue =
+  | nothing               // The plain search forgets all that it saw.
+  | matched(count: Size)  // The word's first `count` letters matched.
+  | ends_on(Letter)       // This is the passage's letter at the word's last place.
+  | ends_on_other         // That letter is none of those before the word's last.
+
+// `clashes[slide - 1]` is the offset of the letter that rules out a slide shorter than `shift`.
+pub data Entry { clue: Clue, shift: Int, clashes: List<Int> }
+
+// Whether the clue says that the passage's letter at `offset` differs from the word's letter that
+// the slide would bring there.
+pub fn is_clash(word: [Letter], clue: Clue, slide: Int, offset: Int) -> Bool {
+  if not (1 <= slide <= offset < word.size) { return false }
+  match clue {
+    :nothing => false
+    :matched(count) => offset < count and word[offset] != word[offset - slide]
+    :ends_on(letter) => offset == word.size - 1 and letter != word[offset - slide]
+    :ends_on_other => offset == word.size - 1
+  }
+}
+
+// Every slide shorter than the entry's shift has a clash, and the shift itself has none.
+pub spec fn is_shortest_slide(word: [Letter], entry: Entry) -> Bool {
+  1 <= entry.shift <= max(word.size, 1)
+    and entry.clashes.size == entry.shift - 1
+    and (every i, offset in entry.clashes { is_clash(word, entry.clue, i + 1, offset) })
+    and every offset in 0..word.size { not is_clash(word, entry.clue, entry.shift, offset) }
+}
+
+fn first_clash(word: [Letter], clue: Clue, slide: Int) -> Int? {
+  for offset in 0..word.size {
+    if is_clash(word, clue, slide, offset) { return offset }
+  }
+
+  none
+}
+
+fn entry_for(word: [Letter], clue: Clue) -> Entry {
+  claim result.clue == clue and is_shortest_slide(word, result)
+
+  var clashes = List<Int>()
+  while first_clash(word, clue, clashes.size + 1) is some(offset) { clashes.push(offset) }
+
+  Entry { clue, shift: clashes.size + 1, clashes }
+}
+
+// Whether a method can ever be left with this clue.
+pub spec fn can_arise(method: Method, word: [Letter], clue: Clue) -> Bool {
+  match clue {
+    :nothing => method == :plain
+    :matched(count) => method == :kmp and count <= word.size
+    :ends_on(letter) => method == :horspool and any i in 0..word.size - 1 { word[i] == letter }
+    :ends_on_other => method == :horspool
+  }
+}
+
+fn clues_for(method: Method, word: [Letter]) -> List<Clue> {
+  claim every clue: Clue { result.has(clue) == can_arise(method, word, clue) }
+
+  var clues = List<Clue>()
+  match method {
+    :plain => clues.push(:nothing)
+    :kmp => for count in 0..word.size + 1 { clues.push(:matched(count)) }
+    :horspool => {
+      clues.push(:ends_on_other)
+      for i in 0..word.size - 1 {
+        clue = Clue.ends_on(word[i])
+        if not clues.has(clue) { clues.push(clue) }
+      }
+    }
+  }
+
+  clues
+}
+
+pub fn build(method: Method, word: [Letter]) -> List<Entry> {
+  claim every entry in result { is_shortest_slide(word, entry) }
+  claim every clue: Clue {
+    if can_arise(method, word, clue) {
+      any entry in result { entry.clue == clue }
+    }
+  }
+
+  clues_for(method, word).map(clue => entry_for(word, clue))
+}
