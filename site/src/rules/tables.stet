@@ -16,6 +16,11 @@ pub type Clue =
 // `clashes[slide - 1]` is the offset of the letter that rules out a slide shorter than `shift`.
 pub data Entry { clue: Clue, shift: Int, clashes: List<Int> }
 
+// How many of the word's first letters are known to match after the jump. Only KMP keeps any.
+pub fn Entry.kept(self) -> Int {
+  if @clue is :matched(count) { max(count - @shift, 0) } else { 0 }
+}
+
 // Whether the clue says that the passage's letter at `offset` differs from the word's letter that
 // the slide would bring there.
 pub fn is_clash(word: [Letter], clue: Clue, slide: Int, offset: Int) -> Bool {
@@ -82,13 +87,20 @@ fn clues_for(method: Method, word: [Letter]) -> List<Clue> {
   clues
 }
 
-pub fn build(method: Method, word: [Letter]) -> List<Entry> {
-  claim every entry in result { is_shortest_slide(word, entry) }
-  claim every clue: Clue {
-    if can_arise(method, word, clue) {
-      any entry in result { entry.clue == clue }
+// The table has a correct entry for each of the method's clues, and no others.
+pub spec fn is_table_for(method: Method, word: [Letter], table: [Entry]) -> Bool {
+  (every entry in table {
+    can_arise(method, word, entry.clue) and is_shortest_slide(word, entry)
+  })
+    and every clue: Clue {
+      if can_arise(method, word, clue) {
+        any entry in table { entry.clue == clue }
+      }
     }
-  }
+}
+
+pub fn build(method: Method, word: [Letter]) -> List<Entry> {
+  claim is_table_for(method, word, result)
 
   clues_for(method, word).map(clue => entry_for(word, clue))
 }

@@ -23,3 +23,50 @@ pub fn bad_character_shifts(word: [Text]) -> Map<Text, Int> {
   for i in 0..word.size - 1 { shifts[word[i]] = word.size - 1 - i }
   shifts
 }
+
+// Each search returns its comparisons, as a position in the text and an offset in the word.
+pub fn plain(text: [Text], word: [Text]) -> List<(Int, Int)> {
+  var compared = List<(Int, Int)>()
+  for start in 0..=text.size - word.size {
+    for j in 0..word.size {
+      compared.push((start + j, j))
+      if text[start + j] != word[j] { break }
+    }
+  }
+
+  compared
+}
+
+// Like the other two, this stops once the word no longer fits.
+pub fn kmp(text: [Text], word: [Text]) -> List<(Int, Int)> {
+  borders = prefix_function(word)
+  var compared = List<(Int, Int)>(), i = 0, j = 0
+  while i - j + word.size <= text.size {
+    compared.push((i, j))
+    if text[i] == word[j] {
+      i += 1
+      j = if j + 1 == word.size { borders[j] } else { j + 1 }
+    } else if j > 0 {
+      j = borders[j - 1]
+    } else {
+      i += 1
+    }
+  }
+
+  compared
+}
+
+pub fn horspool(text: [Text], word: [Text]) -> List<(Int, Int)> {
+  shifts = bad_character_shifts(word)
+  var compared = List<(Int, Int)>(), start = 0
+  while start + word.size <= text.size {
+    for j in reverse 0..word.size {
+      compared.push((start + j, j))
+      if text[start + j] != word[j] { break }
+    }
+
+    start += (shifts.get(text[start + word.size - 1]) else word.size)
+  }
+
+  compared
+}

@@ -1,0 +1,64 @@
+// Runs one method over a passage, and records every comparison. The page replays this record and
+// never searches on its own.
+import ./letters { Letter }
+import ./occurrences
+import ./steps {
+  Place, Step, advance, compare, is_honest, is_justified, jump_is_safe, skips_no_match, start_after,
+}
+import ./tables { Entry, Method, is_table_for }
+
+pub type Search {
+  pub readonly method: Method,
+  pub readonly text: List<Letter>,
+  pub readonly word: List<Letter>,
+  pub readonly table: List<Entry>,
+  pub readonly steps: List<Step>,
+  pub readonly matches: List<Int>,
+}
+  claim is_table_for(@method, @word, @table)
+  claim every step in @steps { is_honest(step, @text, @word, @table) }
+  // The matches are all the places where the word occurs, in order, even those that overlap.
+  claim @matches == occurrences.before(@text, @word, @text.size)
+  // No jump passes over a real match.
+  claim every step in @steps { skips_no_match(step, @text, @word, @table) }
+  // The word only moves by the shift in the entry that the step before names.
+  claim every i in 1..@steps.size { @steps[i].start == start_after(@steps[i - 1], @table) }
+
+pub fn Search.new(method: Method, text: [Letter], word: [Letter]) -> Search {
+  require word.size > 0
+  claim result.method == method and result.text == text and result.word == word
+
+  table = tables.build(method, word)
+  var made = List<Step>(), matches = List<Int>()
+  var place = Place { start: 0, agreed: 0 }
+  while place.start + word.size <= text.size {
+    invariant is_justified(place, method, text, word)
+    invariant every step in made { is_honest(step, text, word, table) }
+    invariant every step in made { skips_no_match(step, text, word, table) }
+    invariant every i in 1..made.size { made[i].start == start_after(made[i - 1], table) }
+    invariant if made.last() is some(last) { place.start == start_after(last, table) }
+    invariant matches == occurrences.before(text, word, place.start)
+
+    step = compare(method, text, word, table, place)
+    if step.entry is some(index) {
+      proof jump_is_safe(text, word, step.start, table[index])
+    }
+
+    prove skips_no_match(step, text, word, table)
+    made.push(step)
+    if step.is_match() { matches.push(step.start) }
+    place = advance(place, step, table)
+    if step.entry is not none {
+      prove matches == occurrences.before(text, word, step.start + 1)
+      proof occurrences.none_between(text, word, step.start + 1, place.start)
+    }
+  }
+
+  proof occurrences.none_between(text, word, place.start, text.size)
+  Search { method, text, word, table, steps: made, matches }
+}
+
+pub proof fn methods_agree(one: Method, other: Method, text: [Letter], word: [Letter]) {
+  require word.size > 0
+  claim Search(one, text, word).matches == Search(other, text, word).matches
+}
