@@ -2,6 +2,7 @@
 // never searches on its own.
 import ./letters { Letter }
 import ./occurrences
+import ./reads { has_read_agreed, has_read_clashes }
 import ./steps {
   Place, Step, advance, compare, is_honest, is_justified, jump_is_safe, skips_no_match, start_after,
 }
@@ -23,6 +24,10 @@ pub type Search {
   claim every step in @steps { skips_no_match(step, @text, @word, @table) }
   // The word only moves by the shift in the entry that the step before names.
   claim every i in 1..@steps.size { @steps[i].start == start_after(@steps[i - 1], @table) }
+  // It begins at the first position, and goes on until the word no longer fits.
+  claim if @steps.first() is some(first) { first.start == 0 } else { @word.size > @text.size }
+  claim if @steps.last() is some(last) { start_after(last, @table) + @word.size > @text.size }
+  claim every i in 0..@steps.size { has_read_clashes(@steps, i, @table) }
 
 pub fn Search.new(method: Method, text: [Letter], word: [Letter]) -> Search {
   require word.size > 0
@@ -37,6 +42,9 @@ pub fn Search.new(method: Method, text: [Letter], word: [Letter]) -> Search {
     invariant every step in made { skips_no_match(step, text, word, table) }
     invariant every i in 1..made.size { made[i].start == start_after(made[i - 1], table) }
     invariant if made.last() is some(last) { place.start == start_after(last, table) }
+    invariant if made.first() is some(first) { first.start == 0 } else { place.start == 0 }
+    invariant every i in 0..made.size { has_read_clashes(made, i, table) }
+    invariant has_read_agreed(made, place, method, word)
     invariant matches == occurrences.before(text, word, place.start)
 
     step = compare(method, text, word, table, place)
@@ -45,6 +53,7 @@ pub fn Search.new(method: Method, text: [Letter], word: [Letter]) -> Search {
     }
 
     prove skips_no_match(step, text, word, table)
+    proof reads.after_step(made, step, place, method, text, word, table)
     made.push(step)
     if step.is_match() { matches.push(step.start) }
     place = advance(place, step, table)

@@ -16,8 +16,12 @@ pub fn Step.is_match(self) -> Bool { @is_equal and @entry is not none }
 pub data Place { start: Int, agreed: Int }
 
 // Horspool works from the end of the word, and the others from its beginning.
+pub spec fn first_agreed(place: Place, method: Method, word: [Letter]) -> Int {
+  if method == :horspool { word.size - place.agreed } else { 0 }
+}
+
 pub spec fn is_justified(place: Place, method: Method, text: [Letter], word: [Letter]) -> Bool {
-  first = if method == :horspool { word.size - place.agreed } else { 0 }
+  first = first_agreed(place, method, word)
   0 <= place.start <= text.size
     and 0 <= place.agreed < word.size
     and every i in first..first + place.agreed {

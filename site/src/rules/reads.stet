@@ -1,0 +1,43 @@
+// Which letters of the passage a search has read. Each comparison reads one.
+import ./letters { Letter }
+import ./steps { Place, Step, advance, compare, first_agreed, is_honest, is_justified }
+import ./tables { Entry, Method, is_table_for }
+
+pub spec fn was_read(made: [Step], count: Int, position: Int) -> Bool {
+  any i in 0..count { made[i].position() == position }
+}
+
+// A jump relies only on letters that have been read.
+pub spec fn has_read_clashes(made: [Step], index: Int, table: [Entry]) -> Bool {
+  entry = made[index].entry else return true
+  every offset in table[entry].clashes { was_read(made, index + 1, made[index].start + offset) }
+}
+
+pub spec fn has_read_agreed(made: [Step], place: Place, method: Method, word: [Letter]) -> Bool {
+  first = place.start + first_agreed(place, method, word)
+  every position in first..first + place.agreed { was_read(made, made.size, position) }
+}
+
+// One more step keeps both of those true.
+pub proof fn after_step(
+  made: [Step],
+  step: Step,
+  place: Place,
+  method: Method,
+  text: [Letter],
+  word: [Letter],
+  table: [Entry],
+) {
+  require is_table_for(method, word, table) and is_justified(place, method, text, word)
+  require place.start + word.size <= text.size and step == compare(method, text, word, table, place)
+  require every earlier in made { is_honest(earlier, text, word, table) }
+  require every i in 0..made.size { has_read_clashes(made, i, table) }
+  require has_read_agreed(made, place, method, word)
+  claim every i in 0..made.size + 1 { has_read_clashes(made + [step], i, table) }
+  claim has_read_agreed(made + [step], advance(place, step, table), method, word)
+
+  prove was_read(made + [step], made.size + 1, step.position())
+  prove every i in 0..made.size { (made + [step])[i] == made[i] }
+  prove has_read_agreed(made + [step], place, method, word)
+  prove has_read_clashes(made + [step], made.size, table)
+}

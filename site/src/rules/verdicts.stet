@@ -1,0 +1,40 @@
+// What a search decided about each position where the word might begin, and why.
+import ./occurrences { occurs_at, rules_out }
+import ./reads { was_read }
+import ./search { Search }
+import ./steps { jump_is_safe }
+
+// A witness is the position of the passage's letter that rules the word out.
+pub type Fate = found | failed(witness: Int) | skipped(witness: Int)
+
+// `step` is the index of the comparison that settled it.
+pub data Verdict { step: Int, fate: Fate }
+
+pub fn verdict_at(search: Search, start: Int) -> Verdict? {
+  claim (result is not none) == (0 <= start <= search.text.size - search.word.size)
+  claim if result is some(verdict) { is_fair(verdict, search, start) }
+
+  if not (0 <= start <= search.text.size - search.word.size) { return none }
+  index = search.steps.partition_point(step => step.start <= start) - 1
+  step = search.steps[index]
+  entry = search.table[step.entry else panic("an attempt ends with a jump")]
+  proof jump_is_safe(search.text, search.word, step.start, entry)
+  fate: Fate = if start > step.start {
+    :skipped(step.start + entry.clashes[start - step.start - 1])
+  } else if step.is_equal {
+    :found
+  } else {
+    :failed(step.position())
+  }
+
+  Verdict { step: index, fate }
+}
+
+// A witness has to differ from what the word needs, and the search has to have read it by then.
+pub spec fn is_fair(verdict: Verdict, search: Search, start: Int) -> Bool {
+  0 <= verdict.step < search.steps.size and match verdict.fate {
+    :found => occurs_at(search.text, search.word, start)
+    :failed(witness) | :skipped(witness) => rules_out(search.text, search.word, start, witness)
+      and was_read(search.steps, verdict.step + 1, witness)
+  }
+}

@@ -1,0 +1,25 @@
+import ./letters
+import ./tables { Method }
+
+fn fates(method: Method, text: Str, word: Str) -> List<Fate> {
+  run = Search(method, letters.split(text), letters.split(word))
+  List.filled_by(text.size, start => verdict_at(run, start)).filter_map(verdict => verdict?.fate)
+}
+
+test "the plain search skips nothing" {
+  expect fates(:plain, "abxabc", "abc") == [:failed(2), :failed(1), :failed(2), :found]
+}
+
+test "KMP blames a letter that matched, and Horspool the letter at the word's end" {
+  expect fates(:kmp, "abxabc", "abc") == [:failed(2), :skipped(1), :failed(2), :found]
+  expect fates(:horspool, "abxabc", "abc") == [:failed(2), :skipped(2), :skipped(2), :found]
+}
+
+test "Horspool blames the last letter even when an earlier one ended the attempt" {
+  expect fates(:horspool, "xbcab", "abc") == [:failed(0), :skipped(2), :skipped(2)]
+}
+
+test "a position is settled by the comparison that ends its attempt" {
+  run = Search(:kmp, letters.split("abxabc"), letters.split("abc"))
+  expect verdict_at(run, 1)?.step == 2 and verdict_at(run, 3)?.step == 6
+}
