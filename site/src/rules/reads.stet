@@ -3,6 +3,17 @@ import ./letters { Letter }
 import ./steps { Place, Step, advance, compare, first_agreed, is_honest, is_justified }
 import ./tables { Entry, Method, is_table_for }
 
+// How many times each letter was read. This is what the shading shows.
+pub fn tally(made: [Step], letter_count: Size) -> List<Int> {
+  require every step in made { step.position() < letter_count }
+  claim result.size == letter_count and result.sum() == made.size
+  claim every position, count in result { count == made.count(step => step.position() == position) }
+
+  var counts = List.filled(letter_count, 0)
+  for step in made { counts[step.position()] += 1 }
+  counts
+}
+
 pub spec fn was_read(made: [Step], count: Int, position: Int) -> Bool {
   any i in 0..count { made[i].position() == position }
 }

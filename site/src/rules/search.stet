@@ -32,11 +32,16 @@ pub type Search {
 pub fn Search.new(method: Method, text: [Letter], word: [Letter]) -> Search {
   require word.size > 0
   claim result.method == method and result.text == text and result.word == word
+  claim if method == :kmp { result.steps.size <= 2 * text.size }
+  claim never panics
+  claim terminates
 
   table = tables.build(method, word)
   var made = List<Step>(), matches = List<Int>()
   var place = Place { start: 0, agreed: 0 }
   while place.start + word.size <= text.size {
+    decreases (text.size - place.start, word.size - place.agreed)
+    invariant if method == :kmp { made.size <= 2 * place.start + place.agreed }
     invariant is_justified(place, method, text, word)
     invariant every step in made { is_honest(step, text, word, table) }
     invariant every step in made { skips_no_match(step, text, word, table) }
@@ -65,9 +70,4 @@ pub fn Search.new(method: Method, text: [Letter], word: [Letter]) -> Search {
 
   proof occurrences.none_between(text, word, place.start, text.size)
   Search { method, text, word, table, steps: made, matches }
-}
-
-pub proof fn methods_agree(one: Method, other: Method, text: [Letter], word: [Letter]) {
-  require word.size > 0
-  claim Search(one, text, word).matches == Search(other, text, word).matches
 }

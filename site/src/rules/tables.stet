@@ -53,7 +53,11 @@ fn entry_for(word: [Letter], clue: Clue) -> Entry {
   claim result.clue == clue and is_shortest_slide(word, result)
 
   var clashes = List<Int>()
-  while first_clash(word, clue, clashes.size + 1) is some(offset) { clashes.push(offset) }
+  while first_clash(word, clue, clashes.size + 1) is some(offset) {
+    decreases word.size - clashes.size
+
+    clashes.push(offset)
+  }
 
   Entry { clue, shift: clashes.size + 1, clashes }
 }
