@@ -1,0 +1,13 @@
+.workshops { display: grid; grid-template-columns: 1fr 1fr; gap: 0.7rem }
+
+.workshop {
+  --entry-width: 2.1rem;
+  --entry-font: 0.95rem;
+  display: grid;
+  grid-row: span 4;
+  grid-template: subgrid / minmax(0, 1fr);
+}
+
+@media (max-width: 900px) {
+  .workshops { grid-template-columns: 1fr }
+}

@@ -1,0 +1,24 @@
+figure, dl, dd { margin: 0 }
+figcaption { margin: 0 0 0.25rem; color: var(--faint); font-size: 0.78rem }
+dl { display: flex; flex-wrap: wrap; gap: 4px 2px }
+
+.entry {
+  min-width: var(--entry-width, 1.45rem);
+  overflow: hidden;
+  border: 1px solid var(--rule);
+  border-radius: 5px;
+  font: var(--entry-font, 0.78rem) / 1.7 var(--font-letters);
+  text-align: center;
+}
+
+dt, dd { padding: 0 0.2em; font: inherit }
+dt { background: var(--tile); color: var(--ink) }
+dd { color: var(--method); font-weight: 700; transition: background-color 0.15s }
+
+.blank { border-style: dashed }
+.blank dt { background: none; color: var(--faint) }
+.blank dd { color: var(--rule); font-weight: 400 }
+
+.current { border-color: var(--method) }
+.current dt { background: var(--method-wash) }
+.current dd { background: var(--method); color: var(--sheet) }

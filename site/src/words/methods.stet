@@ -1,0 +1,24 @@
+// What the page calls each method, and the rows of its table.
+import ../rules/letters { glyph }
+import ../rules/tables { Clue, Method }
+
+pub table title(method: Method) -> Str {
+  :plain    => "Plain search"
+  :kmp      => "Knuth–Morris–Pratt"
+  :horspool => "Boyer–Moore–Horspool"
+}
+
+pub table table_heading(method: Method) -> Str {
+  :plain    => "No table, so the shift is"
+  :kmp      => "Characters matched → shift"
+  :horspool => "Character over the word’s end → shift"
+}
+
+pub fn clue_label(clue: Clue) -> Text {
+  match clue {
+    :nothing => "always"
+    :matched(count) => "{count}"
+    :ends_on(letter) => glyph(letter)
+    :ends_on_other => "other"
+  }
+}
