@@ -1,6 +1,7 @@
+import widgets/tooltips
 import ./setup
-import ./views/building { Building }
 import ./views/query_form { QueryForm }
+import ./views/stage { Stage }
 
 view Page() {
   <main>
@@ -10,7 +11,8 @@ view Page() {
     </header>
     <QueryForm/>
     if setup.prepared is :ready(lesson) {
-      <Building lesson={lesson} entries={lesson.most_entries()}/>
+      <Stage lesson={lesson}/>
     }
+    <tooltips.Tooltips/>
   </main>
 }

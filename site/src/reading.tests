@@ -13,3 +13,5 @@ pub fn open_with(passage: Str, word: Str) -> BrowserTab {
 pub fn shown(tab: BrowserTab, method: Method, selector: Str) -> Text {
   tab.texts(css(".method-{method.name} {selector}")).join(" ")
 }
+
+pub fn progress(tab: BrowserTab) -> Text { tab.texts(css(".progress")).join("") }

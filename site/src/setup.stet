@@ -2,6 +2,7 @@
 import json { Json }
 import storage
 import ./examples { Example }
+import ./player
 import ./rules/lesson { Lesson, Problem }
 
 pub data Query { passage: Text, word: Text, ignores_case: Bool = false }
@@ -26,4 +27,7 @@ fn prepare(asked: Query) -> Prepared {
   })
 }
 
-pub fn ask(asked: Query) { @saved.set(asked) }
+pub fn ask(asked: Query) {
+  player.rewind()
+  @saved.set(asked)
+}

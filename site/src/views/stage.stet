@@ -1,0 +1,38 @@
+// The lesson's three chapters, under the controls that move through them.
+import widgets/tabs
+import ../player
+import ../rules/lesson { Frame, Lesson }
+import ./building { Building }
+import ./transport { Transport }
+
+table Chapter | title: Str          | first_frame: Frame {
+  tables      | "Build the tables"  | :building(1)
+  search      | "Slide the word"    | :searching(1)
+  reads       | "See what was read" | :finished
+}
+
+table chapter_of(frame: Frame) -> Chapter {
+  :building(_)  => :tables
+  :searching(_) => :search
+  :finished     => :reads
+}
+
+pub view Stage(lesson: Lesson) {
+  <div class="stage">
+    <div class="bar">
+      <tabs.Tabs
+        id="chapters"
+        aria-label="Chapters"
+        items={Chapter.all}
+        selected={chapter_of(player.frame)}
+        on.select={player.go_to(value.first_frame)}
+      >
+        view label(chapter) { {chapter.title} }
+      </tabs.Tabs>
+      <Transport lesson={lesson}/>
+    </div>
+    <tabs.Panel id="chapters">
+      if player.frame is :building(entries) { <Building lesson={lesson} entries={entries}/> }
+    </tabs.Panel>
+  </div>
+}

@@ -1,0 +1,11 @@
+.transport { display: flex; flex: 1 1 38rem; flex-wrap: wrap; gap: 0.3rem 0.7rem; align-items: center }
+.buttons { display: flex; gap: 0.3rem }
+.primary { min-width: 6rem }
+input { flex: 1 1 5rem; width: auto; min-width: 0 }
+select { width: auto }
+.progress { min-width: 6.6rem; color: var(--faint); font-size: 0.85rem; font-variant-numeric: tabular-nums }
+
+@media (max-width: 640px) {
+  .buttons { flex-basis: 100% }
+  .buttons button:not(.icon) { flex: 1 }
+}
