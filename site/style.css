@@ -19,7 +19,8 @@
   --on-witness: #2b2620;
 }
 
-body { background: var(--paper); color: var(--ink) }
+html, body { background: var(--paper); color: var(--ink) }
+h2 { font-family: var(--font-heading) }
 
 .method-plain { --method: light-dark(#55626e, #a5b4c2) }
 .method-kmp { --method: light-dark(#2358c4, #86b0ff) }

@@ -32,7 +32,8 @@ test "each mistake in the form gets advice, and an example puts it right" {
 }
 
 test "the page says when a passage is cut short" {
-  tab = open_with("x".repeat(3001), "y")
+  tab = open_with("", "y")
+  tab.paste("Passage", "x".repeat(3001))
   expect tab.texts(role(:alert)) == ["Only the first 3,000 characters of the passage are searched."]
 }
 

@@ -1,8 +1,10 @@
 // The first chapter, in which the two tables are built.
 import ../rules/lesson { Lesson }
 import ../rules/search { Search }
+import ../words/entries { answer, question }
 import ../words/methods
 import ./skip_table { SkipTable }
+import ./staircase_chart { Staircase }
 
 pub view Building(lesson: Lesson, entries: Int) {
   <div class="workshops">
@@ -15,8 +17,14 @@ pub view Building(lesson: Lesson, entries: Int) {
 }
 
 view Workshop(search: Search, filled: Int) {
+  entry = search.table[filled - 1]
+
   <section class="panel workshop method-{search.method.name}">
-    <h2>{methods.title(search.method)}</h2>
+    <hgroup><h2>{methods.title(search.method)}</h2><p>{methods.idea(search.method)}</p></hgroup>
     <SkipTable search={search} filled={filled} current={filled - 1}/>
+    <p class="explanation">
+      <strong>{question(entry, search.word)}</strong>" {answer(entry, search.word)}"
+    </p>
+    <Staircase key={filled} entry={entry} word={search.word}/>
   </section>
 }

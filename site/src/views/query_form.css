@@ -7,7 +7,7 @@ textarea { min-height: 3.9rem; max-height: 7.5rem }
 
 .examples { grid-column: 1 / -1; display: flex; flex-wrap: wrap; gap: 0.35rem; align-items: center }
 .examples span { margin-right: 0.2rem; color: var(--faint); font-size: 0.85rem }
-.examples button { border-radius: 1rem; border-color: var(--rule); background: none; box-shadow: none }
+.examples button { border: 1px solid var(--rule); border-radius: 1rem; background: none; box-shadow: none }
 .examples button:hover { background: var(--sheet) }
 .examples button[aria-pressed="true"] { border-color: var(--ink); background: var(--sheet); color: var(--ink) }
 

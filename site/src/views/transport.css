@@ -1,5 +1,7 @@
 .transport { display: flex; flex: 1 1 38rem; flex-wrap: wrap; gap: 0.3rem 0.7rem; align-items: center }
 .buttons { display: flex; gap: 0.3rem }
+button:not(.primary, .ghost) { border: 1px solid var(--rule); background: var(--sheet) }
+button:not(.primary, .ghost, :disabled):hover { border-color: var(--ink) }
 .primary { min-width: 6rem }
 input { flex: 1 1 5rem; width: auto; min-width: 0 }
 select { width: auto }

@@ -22,3 +22,9 @@ pub fn clue_label(clue: Clue) -> Text {
     :ends_on_other => "other"
   }
 }
+
+pub table idea(method: Method) -> Str {
+  :plain    => "Compares from the left, and tries every position."
+  :kmp      => "Compares from the left, and remembers how much of the word matched."
+  :horspool => "Compares from the right, and looks up the character over the word’s end."
+}

@@ -1,0 +1,35 @@
+// Explains an entry of a table.
+import ../rules/letters { Letter, glyph }
+import ../rules/tables { Entry }
+
+pub fn quote(letter: Str) -> Text { "“{glyph(letter)}”" }
+
+fn quote_all(run: [Letter]) -> Text { "“{run.map(letter => glyph(letter)).join("")}”" }
+
+pub fn question(entry: Entry, word: [Letter]) -> Text {
+  match entry.clue {
+    :nothing | :matched(0) => "What if nothing matched?"
+    :matched(count) if count == word.size => "What if the whole word matched?"
+    :matched(count) => "What if only {quote_all(word[..count])} matched?"
+    :ends_on(letter) => "What if {quote(letter)} is over the word’s end?"
+    :ends_on_other => "What if the character over the word’s end is nowhere earlier in the word?"
+  }
+}
+
+pub fn answer(entry: Entry, word: [Letter]) -> Text {
+  shift = entry.shift
+  match entry.clue {
+    :nothing | :matched(0) => "Then there’s nothing to go on, so the word slides by {shift}."
+    :matched(_) if entry.kept() > 0 => overlap_answer(entry, word)
+    :matched(_) => "The word can’t begin again inside that, so it slides past it all, by {shift}."
+    :ends_on(letter) =>
+      "The word slides by {shift}, which brings its nearest earlier {quote(letter)} underneath."
+    :ends_on_other => "Nothing that slides under it can agree, so the word clears it, by {shift}."
+  }
+}
+
+fn overlap_answer(entry: Entry, word: [Letter]) -> Text {
+  kept = entry.kept()
+  "That ends in {quote_all(word[..kept])}, which is also how the word begins. "
+    + "Lining those up takes a slide of {kept + entry.shift} − {kept} = {entry.shift}."
+}
