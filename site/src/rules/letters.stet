@@ -4,6 +4,10 @@ import unicode
 // One character as a reader would count it, so "é" and a flag are each one letter.
 pub type Letter = Text
 
+// How a letter of the word compares with the passage's letter above it. One that's remembered is
+// known to be the same from before the last jump.
+pub type Mark = unknown | same | remembered | differs
+
 // A line break or a tab becomes a space, so that a phrase is found even where a line wraps.
 pub fn split(typed: Str, ignores_case: Bool = false) -> List<Letter> {
   var letters = List<Letter>()

@@ -1,8 +1,6 @@
 // The picture of one entry: the word at every slide up to the entry's shift, under the clue.
+import ./letters { Mark }
 import ./tables { Clue, Entry }
-
-// How a letter of the word compares with the passage's letter above it.
-pub type Mark = unknown | same | differs
 
 pub fn is_known(clue: Clue, word_size: Int, offset: Int) -> Bool {
   match clue {

@@ -1,0 +1,61 @@
+// What there is to see of a search, after some of its steps.
+import ./letters { Mark }
+import ./search { Search }
+import ./steps { Step }
+import ./verdicts { Fate, verdict_at }
+
+// `step` is the latest comparison. A search is done once a frame has passed without a new one.
+pub data Snapshot { comparisons: Int, step: Step, is_done: Bool, matches: List<Int> }
+
+pub fn snapshot(search: Search, frames: Int) -> Snapshot {
+  require frames >= 1 and search.steps.size >= 1
+
+  // The count goes up by one with each step that's shown, and no step is left out.
+  claim result.comparisons == if result.is_done { search.steps.size } else { frames }
+  claim result.is_done == (frames > search.steps.size)
+  claim result.step == search.steps[result.comparisons - 1]
+
+  comparisons = min(frames, search.steps.size)
+  step = search.steps[comparisons - 1]
+  settled = if step.is_match() { step.start + 1 } else { step.start }
+  matches = search.matches.filter(start => start < settled)
+  Snapshot { comparisons, step, is_done: frames > comparisons, matches }
+}
+
+// How each letter of the word stands in the current attempt.
+pub fn marks(search: Search, now: Snapshot) -> List<Mark> {
+  step = now.step
+  first = search.steps[search.steps.partition_point(earlier => earlier.start < step.start)]
+  List.filled_by(search.word.size, offset => {
+    if offset == step.offset and not step.is_equal { return Mark.differs }
+    if min(first.offset, step.offset) <= offset <= max(first.offset, step.offset) {
+      return Mark.same
+    }
+
+    if search.method == :kmp and offset < first.offset { Mark.remembered } else { Mark.unknown }
+  })
+}
+
+// What has been decided so far about the word beginning at this position.
+pub fn fate_at(search: Search, now: Snapshot, position: Int) -> Fate? {
+  verdict = try verdict_at(search, position)
+  if verdict.step < now.comparisons { verdict.fate } else { none }
+}
+
+// How far the word has jumped from this position, if it has.
+pub fn jump_from(search: Search, now: Snapshot, position: Int) -> Int? {
+  verdict = try verdict_at(search, position)
+  step = search.steps[verdict.step]
+  if verdict.step >= now.comparisons or step.start != position { return none }
+  search.table[try step.entry].shift
+}
+
+// The number of the next comparison that makes the word jump over a position.
+pub fn next_skip(search: Search, now: Snapshot) -> Int? {
+  for position in now.step.start..search.text.size {
+    verdict = try verdict_at(search, position)
+    if verdict.fate is :skipped(_) and verdict.step >= now.comparisons { return verdict.step + 1 }
+  }
+
+  none
+}
