@@ -15,3 +15,16 @@ pub fn shown(tab: BrowserTab, method: Method, selector: Str) -> Text {
 }
 
 pub fn progress(tab: BrowserTab) -> Text { tab.texts(css(".progress")).join("") }
+
+pub fn open_at_step(passage: Str, word: Str, step: Int) -> BrowserTab {
+  tab = open_with(passage, word)
+  tab.click("Slide the word")
+  for _ in 1..step { tab.click("Step") }
+  tab
+}
+
+// The position at which an element is drawn on one method's tape.
+pub fn drawn_at(tab: BrowserTab, method: Method, selector: Str) -> Int? {
+  style = try tab.attribute(css(".method-{method.name} {selector}"), "style")
+  (try style.strip_prefix("--at:")).replace(";", "").trim().to_int()
+}

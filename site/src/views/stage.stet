@@ -3,6 +3,7 @@ import widgets/tabs
 import ../player
 import ../rules/lesson { Frame, Lesson }
 import ./building { Building }
+import ./sliding { Sliding }
 import ./transport { Transport }
 
 table Chapter | title: Str          | first_frame: Frame {
@@ -33,6 +34,7 @@ pub view Stage(lesson: Lesson) {
     </div>
     <tabs.Panel id="chapters">
       if player.frame is :building(entries) { <Building lesson={lesson} entries={entries}/> }
+      if player.frame is :searching(steps) { <Sliding lesson={lesson} steps={steps}/> }
     </tabs.Panel>
   </div>
 }

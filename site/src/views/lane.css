@@ -1,0 +1,30 @@
+.lane { padding-block: 0.55rem 0.4rem }
+.top { display: flex; flex-wrap: wrap; gap: 0.2rem 1rem; align-items: start }
+.story { flex: 1 1 32rem; min-width: 0 }
+header { display: flex; flex-wrap: wrap; gap: 0.2rem 0.45rem; align-items: center; min-height: 1.8rem }
+header h2 { margin-right: 0.4rem }
+
+.comparisons, .matches {
+  padding: 0.05rem 0.6rem;
+  border-radius: 1rem;
+  font-size: 0.82rem;
+  font-variant-numeric: tabular-nums;
+  font-weight: 600;
+}
+
+.comparisons { background: var(--method-wash); color: var(--method) }
+.final { background: var(--method); color: var(--sheet) }
+.matches { background: var(--tile); color: var(--faint) }
+.some { background: var(--same-wash); color: var(--same) }
+
+/* The tape mustn't move from under the pointer when a longer sentence appears. */
+.narration { min-height: 1lh; margin: 0.3rem 0 0; font-size: 0.95rem }
+
+@media (max-width: 1200px) {
+  .narration { min-height: 2lh }
+}
+
+@media (max-width: 640px) {
+  header h2 { flex-basis: 100% }
+  .narration { min-height: 3lh }
+}

@@ -1,0 +1,54 @@
+import test_tabs
+import ../reading { drawn_at, open_at_step, shown }
+import ../rules/tables { Method }
+
+with test_tabs
+
+test "each lane says what it compares, and which entry moves the word" {
+  tab = open_at_step("ababxabab", "abab", 1)
+  expect shown(tab, :plain, ".narration") == "“a” at 0 matches."
+  expect shown(tab, :horspool, ".narration") == "“b” at 3 matches."
+  for _ in 0..3 { tab.click("Step") }
+  expect shown(tab, :plain, ".narration") == "“b” at 3 completes a match at 0. Slide 1."
+  expect shown(tab, :kmp, ".narration")
+    == "“b” at 3 completes a match at 0. With 4 matched, slide 2 and keep 2."
+  expect shown(tab, :kmp, ".current > *") == "4 2" and shown(tab, :kmp, ".matches") == "1 match"
+
+  tab.click("Step")
+  expect shown(tab, :kmp, ".narration") == "“x” at 4 isn’t “a”. With 2 matched, slide 2."
+  expect shown(tab, :kmp, ".word .mark-remembered") == "a b"
+  expect shown(tab, :horspool, ".narration")
+    == "“a” at 5 isn’t “b”. With “a” over the word’s end, slide 1."
+  expect shown(tab, :horspool, ".compared.mark-differs") == "a b"
+  expect shown(tab, :kmp, ".jump b") == "+2 +2"
+  expect shown(tab, :kmp, ".dot-found + .index") == "0"
+  expect shown(tab, :kmp, ".dot-tried + .index") == "2"
+  expect shown(tab, :kmp, ".dot-skipped + .index") == "1 3"
+}
+
+test "the count is of the steps shown, and the word only moves by the entry that's lit" {
+  (method, expected) = each(
+    (Method.plain, "0 1 2 3 1 2 3 4 3 4 5 6 7 8"),
+    (Method.kmp, "0 1 2 3 4 4 5 6 7 8"),
+    (Method.horspool, "3 2 1 0 5 6 5 4 8 7 6 5"),
+  )
+
+  tab = open_at_step("ababxabab", "abab", 1)
+  var compared = List<Text>(), start = 0
+  while reading.progress(tab) != "Finished" {
+    position = shown(tab, method, ".column:has(.compared) .index")
+    if position.is_empty() {
+      expect shown(tab, method, ".narration").starts_with("Finished.")
+      expect shown(tab, method, ".matches") == "2 matches"
+    } else {
+      compared.push(position)
+      expect drawn_at(tab, method, ".word") == start
+      start += (shown(tab, method, ".current dd").to_int() else 0)
+    }
+
+    expect shown(tab, method, ".comparisons").cut(' ').0 == "{compared.size}"
+    tab.click("Step")
+  }
+
+  expect compared.join(" ") == expected
+}

@@ -1,0 +1,32 @@
+// Says what a search is doing.
+import ../rules/replay { Snapshot }
+import ../rules/search { Search }
+import ../rules/tables { Entry }
+import ./entries { quote }
+
+pub fn describe(search: Search, now: Snapshot) -> Text {
+  if now.is_done {
+    return "Finished. That last slide takes the word past the end of the passage."
+  }
+
+  step = now.step
+  seen = "{quote(search.text[step.position()])} at {step.position()}"
+  index = step.entry else return "{seen} matches."
+  outcome = if step.is_equal {
+    "{seen} completes a match at {step.start}."
+  } else {
+    "{seen} isn’t {quote(search.word[step.offset])}."
+  }
+
+  "{outcome} {describe_jump(search.table[index], search.text[step.start + search.word.size - 1])}"
+}
+
+fn describe_jump(entry: Entry, last: Str) -> Text {
+  slide = "slide {entry.shift}"
+  match entry.clue {
+    :nothing => "Slide {entry.shift}."
+    :matched(count) if entry.kept() > 0 => "With {count} matched, {slide} and keep {entry.kept()}."
+    :matched(count) => "With {count} matched, {slide}."
+    :ends_on(_) | :ends_on_other => "With {quote(last)} over the word’s end, {slide}."
+  }
+}
