@@ -1,5 +1,8 @@
-// Where we are in the lesson, and whether it's playing.
+// Where we are in the lesson, whether it's playing, and what's being pointed at.
 import ./rules/lesson { Frame, Lesson }
+import ./rules/replay { Skip }
+import ./rules/search { Search }
+import ./rules/tables { Method }
 
 // A table's entry takes longer to read than a comparison does.
 pub table Speed | label: Str | per_entry: Duration | per_step: Duration {
@@ -9,16 +12,24 @@ pub table Speed | label: Str | per_entry: Duration | per_step: Duration {
   fastest       | "Fastest"  | 100ms               | 25ms
 }
 
+// A position in the passage, as one method saw it.
+pub data Spot { method: Method, position: Int }
+
 pub var frame = Frame.building(1)
 pub var is_playing = false
 pub var speed = Speed.normal
+var hovered: Spot? = none
+var pinned: Spot? = none
 
+pub live pointed = if @hovered is none { @pinned } else { @hovered }
 pub live frame_time = if @frame is :building(_) { @speed.per_entry } else { @speed.per_step }
 
 // Any move by hand stops the playing.
 pub fn go_to(wanted: Frame) {
   @frame = wanted
   @is_playing = false
+  @hovered = none
+  @pinned = none
 }
 
 pub fn rewind() { go_to(:building(1)) }
@@ -33,8 +44,28 @@ pub fn play_next_frame(lesson: Lesson) {
 }
 
 pub fn toggle_playing() {
-  if @frame == :finished { go_to(:searching(1)) }
-  @is_playing = not @is_playing
+  was_playing = @is_playing
+  go_to(if @frame == :finished { :searching(1) } else { @frame })
+  @is_playing = not was_playing
 }
 
 pub fn set_speed(chosen: Speed) { @speed = chosen }
+
+pub fn position_pointed_in(method: Method) -> Int? {
+  spot = try @pointed
+  if spot.method == method { spot.position } else { none }
+}
+
+pub fn skip_pointed_in(search: Search) -> Skip? {
+  replay.skip_at(search, try position_pointed_in(search.method))
+}
+
+pub fn hover(spot: Spot?) { @hovered = spot }
+
+// A click, a tap or the keyboard's focus keeps a position pointed at.
+pub fn pin(spot: Spot) {
+  go_to(@frame)
+  @pinned = spot
+}
+
+pub fn unpin() { @pinned = none }

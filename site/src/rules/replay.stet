@@ -59,3 +59,13 @@ pub fn next_skip(search: Search, now: Snapshot) -> Int? {
 
   none
 }
+
+// A position that was passed over by the jump `from` an earlier one, with the table's `entry`.
+pub data Skip { position: Int, witness: Int, from: Int, entry: Size }
+
+pub fn skip_at(search: Search, position: Int) -> Skip? {
+  verdict = try verdict_at(search, position)
+  :skipped(witness) = verdict.fate else return none
+  step = search.steps[verdict.step]
+  Skip { position, witness, from: step.start, entry: try step.entry }
+}

@@ -20,6 +20,8 @@ header h2 { margin-right: 0.4rem }
 /* The tape mustn't move from under the pointer when a longer sentence appears. */
 .narration { min-height: 1lh; margin: 0.3rem 0 0; font-size: 0.95rem }
 
+mark { padding: 0.1em 0.3em; margin-left: -0.3em; border-radius: 4px; background: color-mix(in srgb, var(--witness) 30%, var(--sheet)); color: inherit }
+
 @media (max-width: 1200px) {
   .narration { min-height: 2lh }
 }

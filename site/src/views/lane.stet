@@ -1,4 +1,5 @@
 // One method's search, as it stands after some steps.
+import ../player
 import ../rules/camera
 import ../rules/replay
 import ../rules/search { Search }
@@ -8,8 +9,18 @@ import ./skip_table { SkipTable }
 import ./tape { Tape }
 
 pub view Lane(search: Search, steps: Int, columns: Int) {
+  var panned_to: Int? = none
+
   live now = replay.snapshot(search, steps)
-  live left = camera.left_edge(@now.step.start, search.word.size, search.text.size, columns)
+  live skip = player.skip_pointed_in(search)
+  live left =
+    @panned_to else camera.left_edge(@now.step.start, search.word.size, search.text.size, columns)
+
+  task return_to_the_word {
+    restart on steps, columns
+
+    @panned_to = none
+  }
 
   <section class="panel lane method-{search.method.name}" aria-label={methods.title(search.method)}>
     <div class="top">
@@ -23,10 +34,27 @@ pub view Lane(search: Search, steps: Int, columns: Int) {
             {@now.matches.size.with_noun("match", "matches")}
           </span>
         </header>
-        <p class="narration">{narration.describe(search, @now)}</p>
+        <p class="narration" aria-live={if player.is_playing { "off" } else { "polite" }}>
+          if @skip is some(skip) {
+            <mark>{narration.explain_skip(search, skip)}</mark>
+          } else {
+            {narration.describe(search, @now)}
+          }
+        </p>
       </div>
-      <SkipTable search={search} filled={search.table.size} current={@now.step.entry}/>
+      <SkipTable
+        search={search}
+        filled={search.table.size}
+        current={if @skip is some(skip) { skip.entry } else { @now.step.entry }}
+      />
     </div>
-    <Tape search={search} now={@now} left={@left} columns={columns}/>
+    <Tape
+      search={search}
+      now={@now}
+      skip={@skip}
+      left={@left}
+      columns={columns}
+      on.reveal={@panned_to = max(@left, value + 1 - columns)}
+    />
   </section>
 }

@@ -34,7 +34,7 @@
   text-align: center;
 }
 
-.word {
+.word, .ghost {
   position: absolute;
   top: var(--word-top);
   display: flex;
@@ -43,7 +43,17 @@
 }
 
 .word .tile { background: var(--method-wash); color: var(--method); font-weight: 700 }
-.away { opacity: 0.35 }
+.space { color: color-mix(in srgb, var(--faint) 60%, transparent) }
+.done { opacity: 0.45 }
+.away { opacity: 0 }
+
+.ghost { transition-duration: 0.1s }
+.ghost .tile:not(.compared) { background: none; color: var(--faint); outline: 1px dashed; outline-offset: -1px }
+.witness .tile { background: var(--witness); color: var(--on-witness); font-weight: 700; box-shadow: 0 0 0 1.5px var(--ink) }
+.pointed .dot { scale: 1.5 }
+.pointed .index, .witness .index { color: var(--ink); font-weight: 700 }
+
+.column button { position: absolute; inset: 0.8rem 0 0; width: 100%; min-width: 0; height: auto; padding: 0; background: none; cursor: help }
 
 .reel .mark-same { background: var(--same-wash); color: var(--same) }
 .reel .mark-remembered, .swatch { background: none; color: var(--same); box-shadow: inset 0 0 0 1.5px var(--same) }

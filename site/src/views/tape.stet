@@ -1,50 +1,110 @@
 // A stretch of the passage, with the word under it and the jumps over it.
-import ../rules/letters { glyph }
-import ../rules/replay { Snapshot }
+import ../player { Spot }
+import ../rules/letters { Mark, glyph }
+import ../rules/replay { Skip, Snapshot }
 import ../rules/search { Search }
 import ../rules/verdicts { Fate }
 
-pub view Tape(search: Search, now: Snapshot, left: Int, columns: Int) {
+// While a `skip` is being explained, a ghost of the word takes the place of the comparison.
+pub view Tape(search: Search, now: Snapshot, skip: Skip?, left: Int, columns: Int, on.reveal: Int) {
   live marks = replay.marks(search, now)
+  live is_comparing = skip is none and not now.is_done
 
   <div class="tape" style.--columns={columns}>
     <div class="reel" style.--left={left}>
       // A screenful is drawn on each side too, so that there's no gap while the view moves.
       for position in max(left - columns, 0)..min(left + 2 * columns, search.text.size) {
         fate = replay.fate_at(search, now, position)
-        mark = if now.is_done {
-          :unknown
-        } else {
-          @marks.get(position - now.step.start) else :unknown
-        }
-        <div class="column" style.--at={position}>
+        <div
+          class="column"
+          class.pointed={skip?.position == position}
+          class.witness={skip?.witness == position}
+          style.--at={position}
+        >
           if replay.jump_from(search, now, position) is some(shift) {
-            <span class="jump" class.latest={position == now.step.start} style.--shift={shift}>
-              if shift > 1 { <b>"+{shift}"</b> }
-            </span>
+            <Jump shift={shift} is_latest={position == (skip?.from else now.step.start)}/>
           }
           <span class="dot dot-{fate_name(fate)}"></span>
           <span class="index">"{position}"</span>
-          <span
-            class="tile mark-{mark.name}"
-            class.compared={not now.is_done and position == now.step.position()}
-          >
-            {glyph(search.text[position])}
-          </span>
+          <Tile
+            letter={search.text[position]}
+            mark={if @is_comparing { @marks.get(position - now.step.start) } else { none }}
+            is_compared={@is_comparing and position == now.step.position()}
+          />
+          if fate is some(:skipped(witness)) {
+            <SkipButton
+              spot={Spot { method: search.method, position }}
+              is_in_view={left <= position < left + columns}
+              on.press={on.reveal(witness)}
+            />
+          }
         </div>
       }
-      <div class="word" class.away={now.is_done} style.--at={now.step.start}>
+      <div
+        class="word"
+        class.done={now.is_done}
+        class.away={skip is not none}
+        style.--at={now.step.start}
+      >
         for offset, mark in @marks key offset {
-          <span
-            class="tile mark-{mark.name}"
-            class.compared={not now.is_done and offset == now.step.offset}
-          >
-            {glyph(search.word[offset])}
-          </span>
+          <Tile
+            letter={search.word[offset]}
+            mark={if @is_comparing { mark } else { none }}
+            is_compared={@is_comparing and offset == now.step.offset}
+          />
         }
       </div>
+      if skip is some(explained) { <Ghost search={search} skip={explained}/> }
     </div>
   </div>
+}
+
+view Tile(letter: Str, mark: Mark?, is_compared: Bool) {
+  <span
+    class="tile mark-{mark?.name else "none"}"
+    class.compared={is_compared}
+    class.space={letter == " "}
+  >
+    {glyph(letter)}
+  </span>
+}
+
+view Jump(shift: Int, is_latest: Bool) {
+  <span class="jump" class.latest={is_latest} style.--shift={shift}>
+    if shift > 1 { <b>"+{shift}"</b> }
+  </span>
+}
+
+// The word where it would have stood, had the search tried a position that it skipped.
+view Ghost(search: Search, skip: Skip) {
+  <div class="ghost" style.--at={skip.position}>
+    for offset, letter in search.word key offset {
+      is_clash = skip.position + offset == skip.witness
+      <Tile
+        letter={letter}
+        mark={if is_clash { Mark.differs } else { none }}
+        is_compared={is_clash}
+      />
+    }
+  </div>
+}
+
+// This listens for a move and not an entry, since the tape can slide under a pointer that's at
+// rest.
+view SkipButton(spot: Spot, is_in_view: Bool, on.press) {
+  <button
+    class="plain"
+    aria-label="Why was position {spot.position} skipped?"
+    tabindex={if is_in_view { 0 } else { -1 }}
+    on.pointermove={player.hover(spot)}
+    on.pointerleave={player.hover(none)}
+    on.focus={player.pin(spot)}
+    on.blur={player.unpin()}
+    on.click={
+      player.pin(spot)
+      on.press()
+    }
+  ></button>
 }
 
 table fate_name(fate: Fate?) -> Str {
@@ -59,6 +119,9 @@ pub view TapeLegend() {
     <li><span class="dot dot-tried"></span>"Tried"</li>
     <li><span class="dot dot-found"></span>"Match"</li>
     <li><span class="swatch mark-remembered"></span>"Kept from before the jump"</li>
-    <li><span class="dot dot-skipped"></span>"Skipped"</li>
+    <li>
+      <span class="dot dot-skipped"></span>
+      <strong>"Skipped. Point at one to see what ruled it out."</strong>
+    </li>
   </ul>
 }

@@ -8,7 +8,8 @@ pub view Transport(lesson: Lesson) {
   live is_at_end = player.frame == :finished
 
   task play {
-    run while player.is_playing
+    // It waits while someone reads why a position was skipped.
+    run while player.is_playing and player.pointed is none
     restart on player.speed
 
     loop {

@@ -1,5 +1,5 @@
 // Says what a search is doing.
-import ../rules/replay { Snapshot }
+import ../rules/replay { Skip, Snapshot }
 import ../rules/search { Search }
 import ../rules/tables { Entry }
 import ./entries { quote }
@@ -29,4 +29,10 @@ fn describe_jump(entry: Entry, last: Str) -> Text {
     :matched(count) => "With {count} matched, {slide}."
     :ends_on(_) | :ends_on_other => "With {quote(last)} over the word’s end, {slide}."
   }
+}
+
+pub fn explain_skip(search: Search, skip: Skip) -> Text {
+  needed = search.word[skip.witness - skip.position]
+  "A match at {skip.position} would need {quote(needed)} at {skip.witness}, "
+    + "but the search had already read {quote(search.text[skip.witness])} there."
 }

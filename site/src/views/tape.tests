@@ -1,0 +1,60 @@
+import test_tabs { css, wait }
+import ../reading { drawn_at, open_at_step, shown }
+
+with test_tabs
+
+// After six steps, KMP has skipped 1 and 2, and Horspool those and 4 to 8.
+const passage = "abcabcxyzabcabd"
+const word = "abcabd"
+
+fn skipped(method: Str, position: Int) -> Text {
+  ".method-{method} [aria-label='Why was position {position} skipped?']"
+}
+
+test "pointing at a skipped position shows the character that ruled it out" {
+  tab = open_at_step(passage, word, 6)
+  tab.hover(css(skipped("horspool", 6)))
+  expect shown(tab, :horspool, ".narration")
+    == "A match at 6 would need “c” at 8, but the search had already read “z” there."
+  expect shown(tab, :horspool, ".witness .tile") == "z"
+    and drawn_at(tab, :horspool, ".witness") == 8
+  expect shown(tab, :horspool, ".ghost .mark-differs") == "c"
+    and drawn_at(tab, :horspool, ".ghost") == 6
+  expect shown(tab, :horspool, ".current > *") == "other 6"
+    and shown(tab, :horspool, ".latest") == "+6"
+
+  tab.hover(css(skipped("kmp", 2)))
+  expect shown(tab, :kmp, ".narration")
+    == "A match at 2 would need “a” at 2, but the search had already read “c” there."
+  expect tab.count(css(".witness")) == 1
+
+  tab.hover(css("h1"))
+  expect tab.count(css(".witness")) == 0 and shown(tab, :kmp, ".compared") == "c d"
+}
+
+test "playing waits while a skip is pointed at, and then goes on" {
+  tab = open_at_step(passage, word, 6)
+  tab.click("Play")
+  tab.hover(css(skipped("kmp", 1)))
+  wait(10s)
+  expect reading.progress(tab).starts_with("Step 6 ")
+  tab.hover(css("h1"))
+  wait(1s)
+  expect reading.progress(tab).starts_with("Step 7 ")
+}
+
+test "a click keeps the explanation, until the search moves" {
+  tab = open_at_step(passage, word, 6)
+  tab.click(css(skipped("kmp", 1)))
+  tab.hover(css("h1"))
+  expect shown(tab, :kmp, ".witness .tile") == "b"
+  tab.click("Back")
+  expect tab.count(css(".witness")) == 0 and tab.count(css(skipped("kmp", 1))) == 0
+}
+
+test "the keyboard can point too" {
+  tab = open_at_step(passage, word, 6)
+  tab.focus(css(skipped("kmp", 1)))
+  tab.press("tab")
+  expect drawn_at(tab, :kmp, ".ghost") == 2
+}
