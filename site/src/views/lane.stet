@@ -1,10 +1,12 @@
 // One method's search, as it stands after some steps.
+import icons { Icon }
 import ../player
 import ../rules/camera
-import ../rules/replay
+import ../rules/replay { Snapshot }
 import ../rules/search { Search }
 import ../words/methods
 import ../words/narration
+import ./overview { Overview }
 import ./skip_table { SkipTable }
 import ./tape { Tape }
 
@@ -25,15 +27,7 @@ pub view Lane(search: Search, steps: Int, columns: Int) {
   <section class="panel lane method-{search.method.name}" aria-label={methods.title(search.method)}>
     <div class="top">
       <div class="story">
-        <header>
-          <h2>{methods.title(search.method)}</h2>
-          <span class="comparisons" class.final={@now.is_done}>
-            {@now.comparisons.with_noun("comparison", "comparisons")}
-          </span>
-          <span class="matches" class.some={not @now.matches.is_empty()}>
-            {@now.matches.size.with_noun("match", "matches")}
-          </span>
-        </header>
+        <Heading search={search} now={@now}/>
         <p class="narration" aria-live={if player.is_playing { "off" } else { "polite" }}>
           if @skip is some(skip) {
             <mark>{narration.explain_skip(search, skip)}</mark>
@@ -56,5 +50,35 @@ pub view Lane(search: Search, steps: Int, columns: Int) {
       columns={columns}
       on.reveal={@panned_to = max(@left, value + 1 - columns)}
     />
+    <Overview
+      search={search}
+      now={@now}
+      left={@left}
+      columns={columns}
+      on.pan={@panned_to = value}
+    />
   </section>
+}
+
+view Heading(search: Search, now: Snapshot) {
+  live next_skip = replay.next_skip(search, now)
+
+  <header>
+    <h2>{methods.title(search.method)}</h2>
+    <span class="comparisons" class.final={now.is_done}>
+      {now.comparisons.with_noun("comparison", "comparisons")}
+    </span>
+    <span class="matches" class.some={not now.matches.is_empty()}>
+      {now.matches.size.with_noun("match", "matches")}
+    </span>
+    if search.method != :plain {
+      <button
+        class="small ghost"
+        disabled={@next_skip is none}
+        on.click={if @next_skip is some(steps) { player.go_to(:searching(steps)) }}
+      >
+        "Next skip"<Icon name={icons.redo}/>
+      </button>
+    }
+  </header>
 }

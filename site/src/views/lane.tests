@@ -1,4 +1,4 @@
-import test_tabs
+import test_tabs { css }
 import ../reading { drawn_at, open_at_step, shown }
 import ../rules/tables { Method }
 
@@ -51,4 +51,40 @@ test "the count is of the steps shown, and the word only moves by the entry that
   }
 
   expect compared.join(" ") == expected
+}
+
+test "Next skip goes to each jump that passes over a position, until there are none" {
+  tab = open_at_step("ababxabab", "abab", 1)
+  next_skip = css(".method-kmp header button")
+  tab.click(next_skip)
+  expect reading.progress(tab) == "Step 4 of 14"
+  tab.click(next_skip)
+  expect reading.progress(tab) == "Step 5 of 14" and tab.is_disabled(next_skip)
+}
+
+test "a lane can be scrolled back, and returns to the word at the next step" {
+  tab = open_at_step("word" + "-".repeat(96), "word", 20)
+  scroll = "Scroll Boyer–Moore–Horspool"
+  expect tab.attribute(css(".method-horspool .covered"), "width") == "64"
+  expect tab.attribute(css(".method-horspool .found"), "d") == "M0 4h4"
+
+  following = tab.value(scroll)
+  tab.type(scroll, "0")
+  expect shown(tab, :horspool, ".column .tile").starts_with("w o r d -")
+  tab.click("Step")
+  tab.click("Back")
+  expect following != "0" and tab.value(scroll) == following
+}
+
+test "clicking a skip brings its character into view" {
+  tab = open_at_step("-".repeat(100), "seven", 10)
+
+  // A phone will show positions 1 to 16. What ruled out 14 is among them, but for 16 it is at 19.
+  tab.resize(390, 800)
+  scroll = "Scroll Boyer–Moore–Horspool"
+  tab.type(scroll, "1")
+  tab.click("Why was position 14 skipped?")
+  expect tab.value(scroll) == "1"
+  tab.click("Why was position 16 skipped?")
+  expect tab.value(scroll) == "4"
 }

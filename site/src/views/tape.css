@@ -34,7 +34,7 @@
   text-align: center;
 }
 
-.word, .ghost {
+.word, .phantom {
   position: absolute;
   top: var(--word-top);
   display: flex;
@@ -47,8 +47,8 @@
 .done { opacity: 0.45 }
 .away { opacity: 0 }
 
-.ghost { transition-duration: 0.1s }
-.ghost .tile:not(.compared) { background: none; color: var(--faint); outline: 1px dashed; outline-offset: -1px }
+.phantom { transition-duration: 0.1s }
+.phantom .tile:not(.compared) { background: none; color: var(--faint); outline: 1px dashed; outline-offset: -1px }
 .witness .tile { background: var(--witness); color: var(--on-witness); font-weight: 700; box-shadow: 0 0 0 1.5px var(--ink) }
 .pointed .dot { scale: 1.5 }
 .pointed .index, .witness .index { color: var(--ink); font-weight: 700 }

@@ -5,7 +5,7 @@ import ../rules/replay { Skip, Snapshot }
 import ../rules/search { Search }
 import ../rules/verdicts { Fate }
 
-// While a `skip` is being explained, a ghost of the word takes the place of the comparison.
+// While a `skip` is being explained, a phantom of the word takes the place of the comparison.
 pub view Tape(search: Search, now: Snapshot, skip: Skip?, left: Int, columns: Int, on.reveal: Int) {
   live marks = replay.marks(search, now)
   live is_comparing = skip is none and not now.is_done
@@ -54,7 +54,7 @@ pub view Tape(search: Search, now: Snapshot, skip: Skip?, left: Int, columns: In
           />
         }
       </div>
-      if skip is some(explained) { <Ghost search={search} skip={explained}/> }
+      if skip is some(explained) { <Phantom search={search} skip={explained}/> }
     </div>
   </div>
 }
@@ -76,8 +76,8 @@ view Jump(shift: Int, is_latest: Bool) {
 }
 
 // The word where it would have stood, had the search tried a position that it skipped.
-view Ghost(search: Search, skip: Skip) {
-  <div class="ghost" style.--at={skip.position}>
+view Phantom(search: Search, skip: Skip) {
+  <div class="phantom" style.--at={skip.position}>
     for offset, letter in search.word key offset {
       is_clash = skip.position + offset == skip.witness
       <Tile

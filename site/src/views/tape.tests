@@ -18,8 +18,8 @@ test "pointing at a skipped position shows the character that ruled it out" {
     == "A match at 6 would need “c” at 8, but the search had already read “z” there."
   expect shown(tab, :horspool, ".witness .tile") == "z"
     and drawn_at(tab, :horspool, ".witness") == 8
-  expect shown(tab, :horspool, ".ghost .mark-differs") == "c"
-    and drawn_at(tab, :horspool, ".ghost") == 6
+  expect shown(tab, :horspool, ".phantom .mark-differs") == "c"
+    and drawn_at(tab, :horspool, ".phantom") == 6
   expect shown(tab, :horspool, ".current > *") == "other 6"
     and shown(tab, :horspool, ".latest") == "+6"
 
@@ -56,5 +56,5 @@ test "the keyboard can point too" {
   tab = open_at_step(passage, word, 6)
   tab.focus(css(skipped("kmp", 1)))
   tab.press("tab")
-  expect drawn_at(tab, :kmp, ".ghost") == 2
+  expect drawn_at(tab, :kmp, ".phantom") == 2
 }
