@@ -28,3 +28,9 @@ pub fn drawn_at(tab: BrowserTab, method: Method, selector: Str) -> Int? {
   style = try tab.attribute(css(".method-{method.name} {selector}"), "style")
   (try style.strip_prefix("--at:")).replace(";", "").trim().to_int()
 }
+
+pub fn open_results(passage: Str, word: Str) -> BrowserTab {
+  tab = open_with(passage, word)
+  tab.click("See what was read")
+  tab
+}

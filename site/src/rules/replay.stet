@@ -69,3 +69,9 @@ pub fn skip_at(search: Search, position: Int) -> Skip? {
   step = search.steps[verdict.step]
   Skip { position, witness, from: step.start, entry: try step.entry }
 }
+
+// Whether the passage's letter at this position is part of a match.
+pub fn is_in_match(search: Search, position: Int) -> Bool {
+  begun = search.matches.partition_point(start => start <= position)
+  begun > 0 and position < search.matches[begun - 1] + search.word.size
+}

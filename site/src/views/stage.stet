@@ -3,6 +3,7 @@ import widgets/tabs
 import ../player
 import ../rules/lesson { Frame, Lesson }
 import ./building { Building }
+import ./results { Results }
 import ./sliding { Sliding }
 import ./transport { Transport }
 
@@ -33,8 +34,11 @@ pub view Stage(lesson: Lesson) {
       <Transport lesson={lesson}/>
     </div>
     <tabs.Panel id="chapters">
-      if player.frame is :building(entries) { <Building lesson={lesson} entries={entries}/> }
-      if player.frame is :searching(steps) { <Sliding lesson={lesson} steps={steps}/> }
+      match player.frame {
+        :building(entries) => <Building lesson={lesson} entries={entries}/>
+        :searching(steps) => <Sliding lesson={lesson} steps={steps}/>
+        :finished => <Results lesson={lesson}/>
+      }
     </tabs.Panel>
   </div>
 }

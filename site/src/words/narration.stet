@@ -2,6 +2,7 @@
 import ../rules/replay { Skip, Snapshot }
 import ../rules/search { Search }
 import ../rules/tables { Entry }
+import ../rules/verdicts { verdict_at }
 import ./entries { quote }
 
 pub fn describe(search: Search, now: Snapshot) -> Text {
@@ -35,4 +36,35 @@ pub fn explain_skip(search: Search, skip: Skip) -> Text {
   needed = search.word[skip.witness - skip.position]
   "A match at {skip.position} would need {quote(needed)} at {skip.witness}, "
     + "but the search had already read {quote(search.text[skip.witness])} there."
+}
+
+// What became of one position, once the search is over.
+pub fn describe_position(search: Search, position: Int, reads: Int) -> Text {
+  fate = if replay.skip_at(search, position) is some(skip) {
+    "Skipped. {explain_skip(search, skip)}"
+  } else {
+    match verdict_at(search, position)?.fate {
+      some(:found) => "A match begins here."
+      some(:failed(witness) | :skipped(witness)) =>
+        "The word was tried here, and failed on {quote(search.text[witness])} at {witness}."
+      none => "There’s no room for the word to begin here."
+    }
+  }
+
+  "{quote(search.text[position])} at {position} was {how_often(reads)}. {fate}"
+}
+
+fn how_often(reads: Int) -> Text {
+  match reads {
+    0 => "never read"
+    1 => "read once"
+    2 => "read twice"
+    else => "read {reads} times"
+  }
+}
+
+pub fn list_matches(search: Search) -> Text {
+  if search.matches.is_empty() { return "No matches" }
+  positions = search.matches.map(start => "{start}").join(", ")
+  "{search.matches.size.with_noun("match", "matches")}, at {positions}"
 }

@@ -1,0 +1,77 @@
+import test_tabs { BrowserTab, css }
+import ../reading { open_results, shown }
+import ../rules/tables { Method }
+
+with test_tabs
+
+fn character(method: Method, position: Int) -> Text {
+  ".method-{method.name} .passage span:nth-of-type({position + 1})"
+}
+
+// The legend's label for the shade of each character.
+fn shades(tab: BrowserTab, method: Method, size: Size) -> Text {
+  List
+    .filled_by(size, position => {
+      shade = Shade.all.first_where(
+        it => tab.count(css("{character(method, position)}.shade-{it.name}")) == 1
+      )
+      "{shade?.label else "?"}"
+    })
+    .join(" ")
+}
+
+test "the shading shows how often each method read each character" {
+  tab = open_results("ababxabab", "abab")
+  expect shades(tab, :plain, 9) == "1 2 2 3–4 2 1 1 1 1"
+  expect shades(tab, :kmp, 9) == "1 1 1 1 2 1 1 1 1"
+  expect shades(tab, :horspool, 9) == "1 1 1 1 1 3–4 2 1 1"
+  expect tab.texts(css(".total")) == ["14 reads", "10 reads", "12 reads"]
+}
+
+test "the darkest and lightest shades go to the counts that the legend gives them" {
+  tab = open_results("a".repeat(18), "aaaaaaaab")
+  expect shades(tab, :plain, 9) == "1 2 3–4 3–4 5–8 5–8 5–8 5–8 9+"
+  expect shades(tab, :horspool, 9) == "never ".repeat(8) + "1"
+}
+
+test "all three list the same matches, overlapping ones too" {
+  tab = open_results("bananas, ana!", "ana")
+  expect tab.texts(css(".shading .found")) == List.filled(3, "3 matches, at 1, 3, 9")
+  expect shown(tab, :horspool, ".matched") == "a n a n a a n a"
+}
+
+test "a word that isn't there has no matches" {
+  tab = open_results("bananas", "nab")
+  expect tab.texts(css(".shading .found")) == List.filled(3, "No matches")
+  expect tab.count(css(".passage .matched")) == 0
+}
+
+test "pointing at a character tells what became of it" {
+  tab = open_results("abxabc", "abc")
+  stories = [
+    (0, "“a” at 0 was never read. The word was tried here, and failed on “x” at 2."),
+    (3, "“a” at 3 was read once. A match begins here."),
+    (4, "“b” at 4 was read once. There’s no room for the word to begin here."),
+  ]
+
+  for (position, story) in stories {
+    tab.hover(css(character(:horspool, position)))
+    expect tab.texts(css(".caption span")) == [story]
+  }
+
+  tab.hover(css(character(:horspool, 1)))
+  expect tab.texts(css(".witness")) == ["x"]
+  expect shown(tab, :horspool, ".caption span")
+    == "“b” at 1 was never read. Skipped. "
+      + "A match at 1 would need “b” at 2, but the search had already read “x” there."
+}
+
+test "a character can be kept, left by the arrow keys, and followed back to its step" {
+  tab = open_results("abxabc", "abc")
+  tab.click(css(character(:kmp, 1)))
+  tab.hover(css("h1"))
+  tab.press("right")
+  expect shown(tab, :kmp, ".caption span").starts_with("“x” at 2 was read twice.")
+  tab.click("See that step")
+  expect reading.progress(tab) == "Step 4 of 8"
+}
