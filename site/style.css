@@ -36,6 +36,7 @@ h2 { font-family: var(--font-heading) }
 }
 
 .panel h2 { margin: 0; color: var(--method, var(--ink)); font-size: 1.3rem }
+hgroup p { margin: 0; color: var(--faint); font-size: 0.9rem }
 
 @media (prefers-reduced-motion: reduce) {
   *, ::before, ::after { animation: none !important; transition: none !important }

@@ -8,7 +8,6 @@
   grid-template: subgrid / minmax(0, 1fr);
 }
 
-hgroup p { margin: 0; color: var(--faint); font-size: 0.9rem }
 .explanation { min-height: 2lh; margin: 0; overflow-wrap: anywhere }
 
 @media (max-width: 900px) {

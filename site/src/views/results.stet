@@ -1,5 +1,7 @@
 // The last chapter, which shows what each method read.
 import ../rules/lesson { Lesson }
+import ./routes { Routes }
+import ./scoreboard { Scoreboard }
 import ./shading { ShadeLegend, Shading }
 
 pub view Results(lesson: Lesson) {
@@ -7,6 +9,10 @@ pub view Results(lesson: Lesson) {
     <ShadeLegend/>
     <div class="shadings">
       for search in lesson.searches key search.method.name { <Shading search={search}/> }
+    </div>
+    <div class="summary">
+      <Scoreboard lesson={lesson}/>
+      <Routes lesson={lesson}/>
     </div>
   </div>
 }

@@ -1,0 +1,21 @@
+import test_tabs { css }
+import ../reading { open_results }
+
+with test_tabs
+
+test "the scoreboard adds up each method's work" {
+  tab = open_results("abxabcz", "abc")
+  expect tab.texts(css(".extent"))
+    == ["The passage has 7 characters, and 5 positions to try or skip."]
+  expect tab.texts(css("tbody tr > *")).chunks(5).map(row => row.join(" "))
+    == ["Plain search 9 5 0 1", "Knuth–Morris–Pratt 7 3 2 1", "Boyer–Moore–Horspool 4 2 3 3"]
+}
+
+test "the chart follows each method's reads" {
+  tab = open_results("abxabcz", "abc")
+  expect tab.attribute(css("polyline.method-plain"), "points") == "1,0 3,2 4,1 5,2 6,3 8,5 9,4"
+  expect tab.attribute(css("polyline.method-kmp"), "points") == "1,0 3,2 4,2 5,3 7,5"
+  expect tab.attribute(css("polyline.method-horspool"), "points") == "1,2 2,5 4,3"
+  expect tab.texts(css(".axis span")) == ["0", "6", "1", "9"]
+  expect tab.attribute(css(".chart svg"), "viewBox") == "1 -6 8 6"
+}

@@ -1,0 +1,3 @@
+section { align-content: start }
+section :global(:is(div, table, tr, th, td)) { background: none }
+strong { color: var(--method); white-space: nowrap }

@@ -1,0 +1,37 @@
+import extra/data_table { column }
+import ../rules/lesson { Lesson }
+import ../rules/summary
+import ../words/methods
+
+pub view Scoreboard(lesson: Lesson) {
+  live scores = lesson.searches.map(search => summary.score(search))
+  live columns = [
+    column("method", "Method"),
+    column("comparisons", "Comparisons", numeric: true),
+    column("tried", "Tried", numeric: true),
+    column("skipped", "Skipped", numeric: true),
+    column("unread", "Never read", numeric: true),
+  ]
+  live table = data_table.table(@scores, score => "{score.method.name}", @columns)
+
+  positions = lesson.text.size - lesson.word.size + 1
+
+  <section class="panel stack">
+    <hgroup>
+      <h2>"The same answer, for different work"</h2>
+      <p class="extent">
+        "The passage has {lesson.text.size.with_noun("character", "characters")}, and "
+        "{positions.with_noun("position", "positions")} to try or skip."
+      </p>
+    </hgroup>
+    <data_table.Table table={@table} label="The work that each method did">
+      view cell(score, field) {
+        if field == "method" {
+          <strong class="method-{score.method.name}">{methods.title(score.method)}</strong>
+        } else {
+          "{@table.cell_text(score, field)}"
+        }
+      }
+    </data_table.Table>
+  </section>
+}
