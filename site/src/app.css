@@ -21,3 +21,13 @@ mark {
 }
 
 @keyframes arrive { from { translate: -6em 0; opacity: 0 } }
+
+footer { display: flex; flex-wrap: wrap; gap: 0.4rem 2rem; justify-content: space-between; align-items: center }
+footer, footer :global(:is(dt, dd)) { color: var(--faint); font-size: 0.82rem }
+footer p { margin: 0 }
+footer :global(dl) { display: flex; flex-wrap: wrap; gap: 0.3rem 1rem; align-items: center; margin: 0 }
+footer :global(dl > *) { gap: 0.4rem; margin: 0; padding: 0; border: 0 }
+
+@media (max-width: 640px) {
+  footer :global(dl) { display: none }
+}

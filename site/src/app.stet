@@ -1,10 +1,12 @@
+import widgets/shortcuts
 import widgets/tooltips
+import ./keys
 import ./setup
 import ./views/query_form { QueryForm }
 import ./views/stage { Stage }
 
 view Page() {
-  <main>
+  <main on.keydown={if setup.prepared is :ready(lesson) { keys.press(event, lesson) }}>
     <header>
       <h1>"Sliding a Search " <mark>"Word"</mark></h1>
       <p>"Three ways to find a word in a passage, and why two of them can safely jump."</p>
@@ -13,6 +15,10 @@ view Page() {
     if setup.prepared is :ready(lesson) {
       <Stage lesson={lesson}/>
     }
+    <footer>
+      <p>"Positions count from 0, and ␣ is a space or a line break."</p>
+      <shortcuts.Sheet commands={keys.commands}/>
+    </footer>
     <tooltips.Tooltips/>
   </main>
 }

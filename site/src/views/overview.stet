@@ -26,6 +26,8 @@ pub view Overview(search: Search, now: Snapshot, left: Int, columns: Int, on.pan
         min="0"
         max={last_left}
         value={left}
+        on.keydown.left={event.stop_propagation()}
+        on.keydown.right={event.stop_propagation()}
         on.input={on.pan(value)}
       />
     }

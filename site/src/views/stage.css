@@ -1,3 +1,5 @@
+.stage { outline: none }
+
 .bar {
   display: flex;
   flex-wrap: wrap;

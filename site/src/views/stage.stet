@@ -19,8 +19,15 @@ table chapter_of(frame: Frame) -> Chapter {
   :finished     => :reads
 }
 
+// Otherwise the arrow keys would go on changing chapters, when someone means to step through one.
+// A tab takes the focus as it's selected, so this waits until that's over.
+fn focus_stage() {
+  _ = await Window.next_frame()
+  Window.focus("stage")
+}
+
 pub view Stage(lesson: Lesson) {
-  <div class="stage">
+  <div class="stage" id="stage" tabindex="-1">
     <div class="bar">
       <tabs.Tabs
         id="chapters"
@@ -28,6 +35,7 @@ pub view Stage(lesson: Lesson) {
         items={Chapter.all}
         selected={chapter_of(player.frame)}
         on.select={player.go_to(value.first_frame)}
+        on.pointerup={await focus_stage()}
       >
         view label(chapter) { {chapter.title} }
       </tabs.Tabs>
