@@ -29,7 +29,7 @@ h2 { font-family: var(--font-heading) }
 .panel {
   --method-wash: color-mix(in srgb, var(--method) 14%, var(--sheet));
   min-width: 0;
-  padding: 0.8rem 1.1rem;
+  padding: 0.8rem clamp(0.7rem, 2vw, 1.1rem);
   border: 1px solid var(--rule);
   border-radius: 12px;
   background: var(--sheet);

@@ -1,5 +1,6 @@
-import test_tabs { css, open_tab, role }
+import test_tabs { css, open_blank_tab, open_tab, role, wait }
 import ./reading { open_with, shown }
+import ./views/stage { Chapter }
 
 with test_tabs
 
@@ -50,4 +51,62 @@ test "the form still works when the browser's storage is full" {
   tab.set_storage_full(true)
   tab.type("Word to find", "cobra")
   expect shown(tab, :horspool, "dt") == "other c o b r"
+}
+
+test "one character can be searched for itself" {
+  tab = open_with("👍🏽", "👍🏽")
+  tab.click("Play")
+  wait(10s)
+  expect tab.texts(css(".shading .found")) == List.filled(3, "1 match, at 0")
+}
+
+test "the two worst cases cost their method a whole word at every position" {
+  tab = open_tab("/")
+  tab.click("Plain’s worst case")
+  tab.click("See what was read")
+  expect shown(tab, :plain, ".total") == "{42 * 7} reads"
+  tab.click("Horspool’s worst case")
+  tab.click("See what was read")
+  expect shown(tab, :horspool, ".total") == "{42 * 7} reads"
+}
+
+test "every chapter fits a phone, even with the longest word" {
+  set_time_limit(120s)
+  tab = open_tab("/")
+  tab.resize(360, 740)
+  tab.type("Word to find", "abracadabracadabra, and ")
+  for chapter in Chapter.all {
+    tab.click(chapter.title)
+    wait(2s)
+    expect not tab.overflows_horizontally(css("html"))
+  }
+}
+
+test "a tap explains a skip, and the clash is drawn right under its character" {
+  set_time_limit(120s)
+  tab = open_blank_tab()
+  tab.add_touch_screen()
+  tab.resize(390, 800)
+  tab.visit("/")
+  tab.tap("Slide the word")
+  tab.tap("Why was position 2 skipped?")
+  wait(1s)
+  witness = tab.bounding_box(css(".witness .tile"))
+  clash = tab.bounding_box(css(".phantom .compared"))
+  expect (witness.x - clash.x).abs() < 1.0 and witness.y < clash.y
+}
+
+test "the longest lesson can be seen to its end" {
+  set_time_limit(120s)
+  tab = open_with("", "a".repeat(24))
+  tab.paste("Passage", "a".repeat(3000))
+  tab.click("See what was read")
+  expect tab.texts(css(".total")) == ["71,448 reads", "3,000 reads", "71,448 reads"]
+  tab.click("Back")
+  expect tab.texts(css(".matches")) == List.filled(3, "2,977 matches")
+}
+
+test "nothing that someone does at random breaks the page" {
+  set_time_limit(120s)
+  open_tab("/").run_random_steps(150)
 }

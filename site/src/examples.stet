@@ -23,5 +23,5 @@ pub const all: List<Example> = [
   },
   Example { name: "Overlaps", word: "anana", passage: "a bananananana, an ananas and a bandana" },
   Example { name: "Plain’s worst case", word: "aaaaaab", passage: "a".repeat(47) + "b" },
-  Example { name: "Horspool’s worst case", word: "baaaaaa", passage: "a".repeat(41) + "baaaaaa" },
+  Example { name: "Horspool’s worst case", word: "baaaaaa", passage: "b" + "a".repeat(47) },
 ]

@@ -22,6 +22,7 @@ var hovered: Spot? = none
 var pinned: Spot? = none
 
 pub live pointed = if @hovered is none { @pinned } else { @hovered }
+pub live is_pinned = @pinned is not none and @pointed == @pinned
 pub live frame_time = if @frame is :building(_) { @speed.per_entry } else { @speed.per_step }
 
 // Any move by hand stops the playing.

@@ -10,6 +10,10 @@
 
 .explanation { min-height: 2lh; margin: 0; overflow-wrap: anywhere }
 
+@media (max-width: 640px) {
+  .workshop { --entry-width: 1.45rem; --entry-font: 0.78rem }
+}
+
 @media (max-width: 900px) {
   .workshops { grid-template-columns: 1fr }
 }

@@ -27,6 +27,7 @@ mark { padding: 0.1em 0.3em; margin-left: -0.3em; border-radius: 4px; background
 }
 
 @media (max-width: 640px) {
+  .top { margin-bottom: 0.4rem }
   header h2 { flex-basis: 100% }
-  .narration { min-height: 3lh }
+  .narration { font-size: 0.82rem }
 }

@@ -9,17 +9,18 @@ input {
   --thumb-edge: 1px solid color-mix(in srgb, var(--method) 55%, transparent);
   --thumb-fill: color-mix(in srgb, var(--method) 8%, transparent);
   position: absolute;
-  top: -5px;
+  top: 1px;
   width: 100%;
-  height: 24px;
+  height: 12px;
   min-height: 0;
   margin: 0;
+  padding: 0;
   appearance: none;
   background: none;
   cursor: ew-resize;
 }
 
-input::-webkit-slider-runnable-track { height: 12px; background: none }
+input::-webkit-slider-runnable-track { all: unset; height: 12px }
 input::-moz-range-track, input::-moz-range-progress { background: none }
 input:focus-visible { --thumb-edge: 2px solid var(--ink) }
 

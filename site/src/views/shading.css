@@ -30,10 +30,7 @@ p { margin: 0 }
 
 .found { max-height: 3lh; overflow: auto; color: var(--same); font-size: 0.9rem; font-weight: 600 }
 
-/* It stays in view however long the passage is. */
 .caption {
-  position: sticky;
-  bottom: 0;
   box-sizing: content-box;
   min-height: 3lh;
   padding: 0.5rem 0 0.2rem;
@@ -41,6 +38,10 @@ p { margin: 0 }
   background: var(--sheet);
   font-size: 0.9rem;
 }
+
+/* A story stays in view however long the passage is, and doesn't take the pointer from it. */
+.caption:has(span) { position: sticky; bottom: 0; pointer-events: none }
+.caption:has(button) { pointer-events: auto }
 
 small { color: var(--faint); font-size: inherit }
 

@@ -84,14 +84,16 @@ view Caption(search: Search, counts: List<Int>) {
   <p class="caption" aria-live="polite">
     if player.position_pointed_in(search.method) is some(position) {
       <span>{narration.describe_position(search, position, counts[position])}</span>
-      if verdict_at(search, position) is some(verdict) {
+      if player.is_pinned and verdict_at(search, position) is some(verdict) {
         " "
         <button class="link" on.click={player.go_to(:searching(verdict.step + 1))}>
           "See that step"
         </button>
       }
     } else {
-      <small>"Point at a character for its story, or click to keep it."</small>
+      <small>
+        "Point at a character to see what happened there, or click it to find its step."
+      </small>
     }
   </p>
 }

@@ -7,10 +7,10 @@ import ./results { Results }
 import ./sliding { Sliding }
 import ./transport { Transport }
 
-table Chapter | title: Str          | first_frame: Frame {
-  tables      | "Build the tables"  | :building(1)
-  search      | "Slide the word"    | :searching(1)
-  reads       | "See what was read" | :finished
+pub table Chapter | title: Str          | first_frame: Frame {
+  tables          | "Build the tables"  | :building(1)
+  search          | "Slide the word"    | :searching(1)
+  reads           | "See what was read" | :finished
 }
 
 table chapter_of(frame: Frame) -> Chapter {

@@ -3,7 +3,7 @@
 /* There's always room for the longest slide, so the page doesn't jump from one entry to the next. */
 .staircase {
   --cell: min(2.3rem, calc((100cqw - 1.8rem) / (2 * var(--letters))));
-  --row: calc(var(--cell) * 0.92);
+  --row: max(var(--cell) * 0.92, 1rem);
   height: calc((var(--letters) + 2) * var(--row) + 0.3rem);
 }
 
@@ -26,7 +26,7 @@
   border-radius: 15%;
   background: color-mix(in srgb, var(--tile) 60%, transparent);
   color: var(--faint);
-  font: calc(var(--cell) * 0.58) / calc(var(--row) - 2px) var(--font-letters);
+  font: max(var(--cell) * 0.58, min(var(--cell), 0.72rem)) / calc(var(--row) - 2px) var(--font-letters);
   text-align: center;
 }
 
@@ -38,7 +38,7 @@
 .rung .mark-differs { background: var(--differs); color: var(--sheet); font-weight: 700 }
 
 b { position: absolute; right: 100%; padding-right: 0.4em; color: var(--faint); font-weight: 400 }
-b, small { font-size: min(0.78rem, var(--cell) * 0.8) }
+b, small { font-size: min(0.78rem, var(--cell) * 1.2) }
 small { padding-left: 0.5em; color: var(--faint) }
 .slid small { color: var(--differs) }
 .fits b, .fits small { color: var(--method); font-weight: 700 }
