@@ -20,7 +20,13 @@ view Workshop(search: Search, filled: Int) {
   entry = search.table[filled - 1]
 
   <section class="panel workshop method-{search.method.name}">
-    <hgroup><h2>{methods.title(search.method)}</h2><p>{methods.idea(search.method)}</p></hgroup>
+    <hgroup>
+      <div class="row">
+        <h2>{methods.title(search.method)}</h2>
+        if filled == search.table.size { <span class="badge success">"Complete"</span> }
+      </div>
+      <p>{methods.idea(search.method)}</p>
+    </hgroup>
     <SkipTable search={search} filled={filled} current={filled - 1}/>
     <p class="explanation">
       <strong>{question(entry, search.word)}</strong>" {answer(entry, search.word)}"

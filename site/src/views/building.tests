@@ -15,6 +15,7 @@ test "an entry shows its clue, the clash in each shorter slide, and the slide th
       + "which is also how the word begins. Lining those up takes a slide of 5 − 2 = 3."
 
   // Horspool's table is shorter, so it stays on its last entry.
+  expect shown(tab, :horspool, ".badge") == "Complete" and shown(tab, :kmp, ".badge") == ""
   expect shown(tab, :horspool, ".clue .tile") == "? ? ? ? ? c"
   expect shown(tab, :horspool, ".mark-differs") == "b a"
   expect shown(tab, :horspool, ".mark-same") == "c"

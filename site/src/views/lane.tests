@@ -38,7 +38,8 @@ test "the count is of the steps shown, and the word only moves by the entry that
   while reading.progress(tab) != "Finished" {
     position = shown(tab, method, ".column:has(.compared) .index")
     if position.is_empty() {
-      expect shown(tab, method, ".narration").starts_with("Finished.")
+      expect shown(tab, method, ".narration")
+        == "Finished. From 6 on, there’s no room for the word."
       expect shown(tab, method, ".matches") == "2 matches"
     } else {
       compared.push(position)
@@ -69,6 +70,7 @@ test "a lane can be scrolled back, and returns to the word at the next step" {
   expect tab.attribute(css(".method-horspool .found"), "d") == "M0 4h4"
 
   following = tab.value(scroll)
+  expect tab.attribute(css(".method-horspool .in-view"), "x") == following
   tab.type(scroll, "0")
   expect shown(tab, :horspool, ".column .tile").starts_with("w o r d -")
   tab.click("Step")
@@ -87,4 +89,19 @@ test "clicking a skip brings its character into view" {
   expect tab.value(scroll) == "1"
   tab.click("Why was position 16 skipped?")
   expect tab.value(scroll) == "4"
+}
+
+test "dragging along the line under a tape centers the view on the pointer" {
+  set_time_limit(120s)
+  tab = open_at_step("-".repeat(99), "a", 1)
+  tab.resize(1200, 900)
+  strip = css(".method-plain .overview")
+  width = tab.bounding_box(strip).width
+  tab.point_at(strip, 0.1 * width, 7.0)
+  tab.pointer_down()
+  tab.point_at(strip, 0.3 * width, 7.0)
+  tab.pointer_up()
+
+  // This window has 40 columns, and the pointer is at position 30.
+  expect tab.value("Scroll Plain search") == "10"
 }

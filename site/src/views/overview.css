@@ -1,44 +1,13 @@
 .overview { position: relative; height: 14px; margin-top: 0.3rem }
-svg { position: absolute; top: 3px; width: 100%; height: 8px }
+svg { position: absolute; top: 3px; width: 100%; height: 8px; overflow: visible }
 .ahead { fill: var(--rule) }
 .covered { fill: var(--method) }
 .found { stroke: var(--same); stroke-width: 6 }
 
-/* The slider's thumb is drawn as a frame around the part that's in view. */
-input {
-  --thumb-edge: 1px solid color-mix(in srgb, var(--method) 55%, transparent);
-  --thumb-fill: color-mix(in srgb, var(--method) 8%, transparent);
-  position: absolute;
-  top: 1px;
-  width: 100%;
-  height: 12px;
-  min-height: 0;
-  margin: 0;
-  padding: 0;
-  appearance: none;
-  background: none;
-  cursor: ew-resize;
-}
+.in-view { fill: var(--method); fill-opacity: 0.08; stroke: var(--method); stroke-opacity: 0.5; vector-effect: non-scaling-stroke }
+.overview:has(:focus-visible) .in-view { stroke-width: 2; stroke-opacity: 1 }
 
-input::-webkit-slider-runnable-track { all: unset; height: 12px }
-input::-moz-range-track, input::-moz-range-progress { background: none }
-input:focus-visible { --thumb-edge: 2px solid var(--ink) }
-
-input::-webkit-slider-thumb {
-  all: unset;
-  box-sizing: border-box;
-  width: max(var(--in-view), 1.5rem);
-  height: 12px;
-  border: var(--thumb-edge);
-  border-radius: 6px;
-  background: var(--thumb-fill);
-}
-
-input::-moz-range-thumb {
-  box-sizing: border-box;
-  width: max(var(--in-view), 1.5rem);
-  height: 12px;
-  border: var(--thumb-edge);
-  border-radius: 6px;
-  background: var(--thumb-fill);
-}
+/* The slider can't be seen, and its thumb lies over the frame around the part that's in view. */
+input { position: absolute; top: -5px; width: 100%; height: 24px; min-height: 0; margin: 0; opacity: 0; cursor: ew-resize }
+input::-webkit-slider-thumb { width: max(var(--in-view), 1.5rem); border-radius: 0 }
+input::-moz-range-thumb { width: max(var(--in-view), 1.5rem); border-radius: 0 }

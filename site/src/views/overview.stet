@@ -18,6 +18,9 @@ pub view Overview(search: Search, now: Snapshot, left: Int, columns: Int, on.pan
         height="2"
       />
       <path class="found" d={now.matches.map(start => "M{start} 4h{search.word.size}").join("")}/>
+      if last_left > 0 {
+        <rect class="in-view" x={left} y="-1" width={min(columns, size - left)} height="10"/>
+      }
     </svg>
     if last_left > 0 {
       <input

@@ -67,6 +67,7 @@ view ShadedPassage(search: Search, counts: List<Int>) {
   >
     for position, letter in search.text key position {
       <span
+        role="presentation"
         class="shade-{shade_of(counts[position]).name}"
         class.matched={replay.is_in_match(search, position)}
         class.pointed={@pointed == position}

@@ -5,7 +5,7 @@ button:not(.primary, .ghost, :disabled):hover { border-color: var(--ink) }
 .primary { min-width: 6rem }
 input { flex: 1 1 5rem; width: auto; min-width: 0 }
 select { width: auto }
-.progress { min-width: 6.6rem; color: var(--faint); font-size: 0.85rem; font-variant-numeric: tabular-nums }
+.progress { white-space: nowrap; color: var(--faint); font-size: 0.85rem; font-variant-numeric: tabular-nums }
 
 @media (max-width: 640px) {
   .buttons { flex-basis: 100% }

@@ -49,7 +49,9 @@ pub view Transport(lesson: Lesson) {
       value={lesson.index_of(player.frame)}
       on.input={player.go_to(lesson.frame_at(value))}
     />
-    <span class="progress">{progress(lesson, player.frame)}</span>
+    <span class="progress" style.width="{longest_label(lesson)}ch">
+      {progress(lesson, player.frame)}
+    </span>
     <select aria-label="Speed" value={player.speed} on.change={player.set_speed(value)}>
       for speed in Speed.all { <option value={speed.name}>{speed.label}</option> }
     </select>
@@ -62,4 +64,11 @@ fn progress(lesson: Lesson, frame: Frame) -> Text {
     :searching(steps) => "Step {steps.with_commas()} of {lesson.most_steps().with_commas()}"
     :finished => "Finished"
   }
+}
+
+// A label that grew would resize the slider while it's being dragged.
+fn longest_label(lesson: Lesson) -> Int {
+  last_entry = progress(lesson, :building(lesson.most_entries()))
+  last_step = progress(lesson, :searching(lesson.most_steps()))
+  max(last_entry.size, last_step.size)
 }

@@ -7,7 +7,8 @@ import ./entries { quote }
 
 pub fn describe(search: Search, now: Snapshot) -> Text {
   if now.is_done {
-    return "Finished. That last slide takes the word past the end of the passage."
+    end = search.text.size - search.word.size + 1
+    return "Finished. From {end} on, there’s no room for the word."
   }
 
   step = now.step
