@@ -1,5 +1,6 @@
 // What there is to see of a search, after some of its steps.
 import ./letters { Mark }
+import ./occurrences { rules_out }
 import ./search { Search }
 import ./steps { Step }
 import ./verdicts { Fate, verdict_at }
@@ -64,6 +65,12 @@ pub fn next_skip(search: Search, now: Snapshot) -> Int? {
 pub data Skip { position: Int, witness: Int, from: Int, entry: Size }
 
 pub fn skip_at(search: Search, position: Int) -> Skip? {
+  claim if result is some(skip) {
+    skip.position == position
+      and rules_out(search.text, search.word, position, skip.witness)
+      and skip.from < position < skip.from + search.table[skip.entry].shift
+  }
+
   verdict = try verdict_at(search, position)
   :skipped(witness) = verdict.fate else return none
   step = search.steps[verdict.step]

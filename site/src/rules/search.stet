@@ -20,6 +20,7 @@ pub type Search {
   claim every step in @steps { is_honest(step, @text, @word, @table) }
   // The matches are all the places where the word occurs, in order, even those that overlap.
   claim @matches == occurrences.before(@text, @word, @text.size)
+  claim every start in @matches { @text[start..start + @word.size] == @word }
   // No jump passes over a real match.
   claim every step in @steps { skips_no_match(step, @text, @word, @table) }
   // The word only moves by the shift in the entry that the step before names.
