@@ -18,12 +18,13 @@ pub spec fn was_read(made: [Step], count: Int, position: Int) -> Bool {
   any i in 0..count { made[i].position() == position }
 }
 
-// A jump relies only on letters that have been read.
+// If this step jumps, every letter that its entry blames has been read.
 pub spec fn has_read_clashes(made: [Step], index: Int, table: [Entry]) -> Bool {
   entry = made[index].entry else return true
   every offset in table[entry].clashes { was_read(made, index + 1, made[index].start + offset) }
 }
 
+// Every letter that's known to agree has been read.
 pub spec fn has_read_agreed(made: [Step], place: Place, method: Method, word: [Letter]) -> Bool {
   first = place.start + first_agreed(place, method, word)
   every position in first..first + place.agreed { was_read(made, made.size, position) }
@@ -47,8 +48,5 @@ pub proof fn after_step(
   claim every i in 0..made.size + 1 { has_read_clashes(made + [step], i, table) }
   claim has_read_agreed(made + [step], advance(place, step, table), method, word)
 
-  prove was_read(made + [step], made.size + 1, step.position())
-  prove every i in 0..made.size { (made + [step])[i] == made[i] }
   prove has_read_agreed(made + [step], place, method, word)
-  prove has_read_clashes(made + [step], made.size, table)
 }

@@ -28,6 +28,7 @@ pub type Search {
   // It begins at the first position, and goes on until the word no longer fits.
   claim if @steps.first() is some(first) { first.start == 0 } else { @word.size > @text.size }
   claim if @steps.last() is some(last) { start_after(last, @table) + @word.size > @text.size }
+  // A jump relies only on letters that had been read by then.
   claim every i in 0..@steps.size { has_read_clashes(@steps, i, @table) }
 
 pub fn Search.new(method: Method, text: [Letter], word: [Letter]) -> Search {
@@ -45,7 +46,11 @@ pub fn Search.new(method: Method, text: [Letter], word: [Letter]) -> Search {
     invariant if method == :kmp { made.size <= 2 * place.start + place.agreed }
     invariant is_justified(place, method, text, word)
     invariant every step in made { is_honest(step, text, word, table) }
+
+    // No jump so far has passed over a match.
     invariant every step in made { skips_no_match(step, text, word, table) }
+
+    // Each move so far was the table's.
     invariant every i in 1..made.size { made[i].start == start_after(made[i - 1], table) }
     invariant if made.last() is some(last) { place.start == start_after(last, table) }
     invariant if made.first() is some(first) { first.start == 0 } else { place.start == 0 }
