@@ -31,3 +31,11 @@ test "a character that isn't in the word clashes with every letter that passes u
   expect shown(tab, :horspool, ".fits b") == "4" and shown(tab, :horspool, ".mark-same") == ""
   expect shown(tab, :kmp, ".slid b") == "1"
 }
+
+test "with no overlap, the word slides past all that matched" {
+  tab = open_with("a wordy passage", "word")
+  tab.type("Progress", "2")
+  expect shown(tab, :kmp, ".explanation")
+    == "What if only “wo” matched? "
+      + "The word can’t begin again inside that, so it slides past it all, by 2."
+}

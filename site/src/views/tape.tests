@@ -58,3 +58,11 @@ test "the keyboard can point too" {
   tab.press("tab")
   expect drawn_at(tab, :kmp, ".phantom") == 2
 }
+
+test "an earlier skip lights the entry that caused it, until the focus leaves" {
+  tab = open_at_step(passage, word, 2)
+  tab.click(css(skipped("horspool", 1)))
+  expect shown(tab, :horspool, ".current > *") == "c 3"
+  tab.click("Passage")
+  expect shown(tab, :horspool, ".current > *") == "other 6"
+}

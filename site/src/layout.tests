@@ -1,0 +1,38 @@
+// The drawings make their point by lining things up, so these tests measure them in Chromium.
+import test_tabs { BrowserTab, css, wait }
+import ./reading { open_at_step, open_with }
+
+with test_tabs
+
+fn middle(tab: BrowserTab, selector: Str) -> F64 {
+  box = tab.bounding_box(css(selector))
+  box.x + box.width / 2.0
+}
+
+fn is_near(a: F64, b: F64) -> Bool { (a - b).abs() < 1.0 }
+
+test "each clash in a staircase is under the clue that it contradicts" {
+  set_time_limit(120s)
+  tab = open_with("a wordy passage", "word")
+  wait(2s)
+  clue = middle(tab, ".method-horspool .known")
+  for rung in 3..=5 {
+    expect is_near(middle(tab, ".method-horspool .rung:nth-child({rung}) .mark-differs"), clue)
+  }
+}
+
+test "far into a passage, the comparison is in view and the arc ends where the word will land" {
+  set_time_limit(120s)
+
+  // Horspool is at 70, and is about to jump to 75, where the match is.
+  tab = open_at_step("-".repeat(75) + "seven", "seven", 15)
+  wait(1s)
+  compared = middle(tab, ".method-horspool .column .compared")
+  tape = tab.bounding_box(css(".method-horspool .tape"))
+  expect tape.x < compared < tape.x + tape.width
+  expect is_near(middle(tab, ".method-horspool .word .compared"), compared)
+
+  arc = tab.bounding_box(css(".method-horspool .latest"))
+  expect is_near(arc.x, middle(tab, ".method-horspool .word .tile:first-child"))
+  expect is_near(arc.x + arc.width, middle(tab, ".method-horspool .column:has(.compared) + *"))
+}
