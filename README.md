@@ -28,7 +28,7 @@ Each search is run once and recorded, and the page replays that record. These ar
 | All three methods report the same matches, which are exactly the places where the word occurs, overlapping ones included. | lesson.stet, search.stet |
 | No jump passes over a real match. | search.stet |
 | The word only moves by the shift in an entry of that method's table, and only by an entry that applies to the passage there. | search.stet, steps.stet |
-| Each entry's shift is the shortest slide that doesn't contradict what the entry knows. | tables.stet |
+| Every slide that's shorter than an entry's shift is ruled out by a character, wherever that entry applies. That the shift is as long as the textbook's is only tested. | tables.stet, steps.stet |
 | The character that's blamed for a skip differs from the one that the word would need, and the search had already read it. | verdicts.stet |
 | A method's count goes up by one at each step, which shows its next comparison, until it has none left. | replay.stet |
 | Each character's count of reads is the number of comparisons made on it, and those counts add up to the number of steps. | reads.stet |
