@@ -35,9 +35,7 @@ pub fn go_to(wanted: Frame) {
 
 pub fn rewind() { go_to(:building(1)) }
 
-pub fn step_by(lesson: Lesson, distance: Int) {
-  go_to(lesson.frame_at(max(lesson.index_of(@frame) + distance, 0)))
-}
+pub fn step_by(lesson: Lesson, distance: Int) { go_to(lesson.frame_from(@frame, distance)) }
 
 pub fn play_next_frame(lesson: Lesson) {
   step_by(lesson, 1)

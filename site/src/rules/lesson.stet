@@ -19,6 +19,7 @@ pub type Lesson {
   pub readonly is_cut_short: Bool,
   pub readonly searches: List<Search>,
 }
+  claim 1 <= @word.size <= @text.size
   claim @searches.map(search => search.method) == Method.all
   claim every search in @searches { search.text == @text and search.word == @word }
   // All three methods report exactly the same matches.
@@ -42,11 +43,32 @@ pub fn Lesson.new(passage: Str, typed_word: Str, ignores_case: Bool = false) -> 
   Lesson { text, word, is_cut_short: kept.size < passage.size, searches }
 }
 
-pub fn Lesson.most_entries(self) -> Int { @searches.map(search => search.table.size).max() else 0 }
+pub fn Lesson.most_entries(self) -> Int {
+  claim every search in @searches { search.table.size <= result }
+  claim any search in @searches { search.table.size == result }
 
-pub fn Lesson.most_steps(self) -> Int { @searches.map(search => search.steps.size).max() else 0 }
+  @searches.map(search => search.table.size).max() else 0
+}
+
+pub fn Lesson.most_steps(self) -> Int {
+  claim every search in @searches { search.steps.size <= result }
+  claim any search in @searches { search.steps.size == result }
+
+  @searches.map(search => search.steps.size).max() else 0
+}
+
+// Whether some method has the entry or the comparison that this frame adds.
+pub spec fn has_frame(lesson: Lesson, frame: Frame) -> Bool {
+  match frame {
+    :building(entries) => any search in lesson.searches { 1 <= entries <= search.table.size }
+    :searching(steps) => any search in lesson.searches { 1 <= steps <= search.steps.size }
+    :finished => true
+  }
+}
 
 pub fn Lesson.frame_at(self, index: Int) -> Frame {
+  claim if index >= 0 { has_frame(self, result) }
+
   if index < @most_entries() { return :building(index + 1) }
   steps = index - @most_entries() + 1
   if steps <= @most_steps() { :searching(steps) } else { :finished }
@@ -58,4 +80,35 @@ pub fn Lesson.index_of(self, frame: Frame) -> Int {
     :searching(steps) => @most_entries() + steps - 1
     :finished => @most_entries() + @most_steps()
   }
+}
+
+// A move past either end stops there.
+pub fn Lesson.frame_from(self, frame: Frame, distance: Int) -> Frame {
+  claim has_frame(self, result)
+
+  @frame_at(max(@index_of(frame) + distance, 0))
+}
+
+// The slider has a place for every entry and every comparison of every method.
+pub proof fn slider_reaches(lesson: Lesson, frame: Frame) {
+  require has_frame(lesson, frame)
+  claim 0 <= lesson.index_of(frame) <= lesson.index_of(:finished)
+  claim lesson.frame_at(lesson.index_of(frame)) == frame
+}
+
+// A step adds just one entry or comparison, and leaves a chapter only when no method has another.
+pub proof fn stepping_misses_nothing(lesson: Lesson, frame: Frame) {
+  require has_frame(lesson, frame)
+  claim match (frame, lesson.frame_from(frame, 1)) {
+    (:building(shown), :building(next)) | (:searching(shown), :searching(next)) => next == shown + 1
+    (:building(shown), :searching(1)) => every search in lesson.searches {
+      search.table.size <= shown
+    }
+    (:searching(shown), :finished) => every search in lesson.searches { search.steps.size <= shown }
+    (:finished, :finished) => true
+    else => false
+  }
+
+  // Going back undoes it.
+  claim frame == :finished or lesson.frame_from(lesson.frame_from(frame, 1), -1) == frame
 }

@@ -27,3 +27,10 @@ test "the frames go through every entry, and then every comparison of the slowes
     expect lesson.frame_at(index) == frame and lesson.index_of(frame) == index
   }
 }
+
+test "the lesson goes on to the end of Horspool's search when that's the slowest" {
+  lesson = Lesson("b" + "a".repeat(47), "baaaaaa")
+  expect lesson.searches.map(search => Int(search.steps.size)) == [48, 42, 294]
+  expect lesson.frame_from(:searching(48), 1) == :searching(49)
+  expect lesson.frame_from(:finished, -1) == :searching(294)
+}
