@@ -24,13 +24,21 @@ pub spec fn has_read_clashes(made: [Step], index: Int, table: [Entry]) -> Bool {
   every offset in table[entry].clashes { was_read(made, index + 1, made[index].start + offset) }
 }
 
+// If this step completes a match, each of the match's letters has been read.
+pub spec fn has_read_match(made: [Step], index: Int, word: [Letter]) -> Bool {
+  start = made[index].start
+  if made[index].is_match() {
+    every position in start..start + word.size { was_read(made, index + 1, position) }
+  }
+}
+
 // Every letter that's known to agree has been read.
 pub spec fn has_read_agreed(made: [Step], place: Place, method: Method, word: [Letter]) -> Bool {
   first = place.start + first_agreed(place, method, word)
   every position in first..first + place.agreed { was_read(made, made.size, position) }
 }
 
-// One more step keeps both of those true.
+// One more step keeps all three of those true.
 pub proof fn after_step(
   made: [Step],
   step: Step,
@@ -44,8 +52,10 @@ pub proof fn after_step(
   require place.start + word.size <= text.size and step == compare(method, text, word, table, place)
   require every earlier in made { is_honest(earlier, text, word, table) }
   require every i in 0..made.size { has_read_clashes(made, i, table) }
+  require every i in 0..made.size { has_read_match(made, i, word) }
   require has_read_agreed(made, place, method, word)
   claim every i in 0..made.size + 1 { has_read_clashes(made + [step], i, table) }
+  claim every i in 0..made.size + 1 { has_read_match(made + [step], i, word) }
   claim has_read_agreed(made + [step], advance(place, step, table), method, word)
 
   prove has_read_agreed(made + [step], place, method, word)

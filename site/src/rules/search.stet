@@ -2,9 +2,10 @@
 // never searches on its own.
 import ./letters { Letter }
 import ./occurrences
-import ./reads { has_read_agreed, has_read_clashes }
+import ./reads { has_read_agreed, has_read_clashes, has_read_match }
 import ./steps {
-  Place, Step, advance, compare, is_honest, is_justified, jump_is_safe, skips_no_match, start_after,
+  Place, Step, advance, compare, completed_by, is_honest, is_justified, jump_is_safe,
+  skips_no_match, start_after,
 }
 import ./tables { Entry, Method, is_table_for }
 
@@ -30,6 +31,9 @@ pub type Search {
   claim if @steps.last() is some(last) { start_after(last, @table) + @word.size > @text.size }
   // A jump relies only on letters that had been read by then.
   claim every i in 0..@steps.size { has_read_clashes(@steps, i, @table) }
+  // Each match is completed by one step, and all its letters had been compared by then.
+  claim @matches == completed_by(@steps)
+  claim every i in 0..@steps.size { has_read_match(@steps, i, @word) }
 
 pub fn Search.new(method: Method, text: [Letter], word: [Letter]) -> Search {
   require word.size > 0
@@ -55,6 +59,8 @@ pub fn Search.new(method: Method, text: [Letter], word: [Letter]) -> Search {
     invariant if made.last() is some(last) { place.start == start_after(last, table) }
     invariant if made.first() is some(first) { first.start == 0 } else { place.start == 0 }
     invariant every i in 0..made.size { has_read_clashes(made, i, table) }
+    invariant every i in 0..made.size { has_read_match(made, i, word) }
+    invariant matches == completed_by(made)
     invariant has_read_agreed(made, place, method, word)
     invariant matches == occurrences.before(text, word, place.start)
 

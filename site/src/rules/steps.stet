@@ -12,6 +12,11 @@ pub fn Step.position(self) -> Int { @start + @offset }
 
 pub fn Step.is_match(self) -> Bool { @is_equal and @entry is not none }
 
+// Where the matches that these steps complete begin.
+pub spec fn completed_by(made: [Step]) -> [Int] {
+  made.filter(step => step.is_match()).map(step => Int(step.start))
+}
+
 // Where the word stands, and how many of its letters are known to agree with the passage there.
 pub data Place { start: Int, agreed: Int }
 
