@@ -1,8 +1,8 @@
 // What there is to see of a search, after some of its steps.
 import ./letters { Mark }
 import ./occurrences { rules_out }
-import ./search { Search }
-import ./steps { Step }
+import ./search { Search, moves_forward }
+import ./steps { Step, completed_before, completed_by }
 import ./verdicts { Fate, verdict_at }
 
 // `step` is the latest comparison. A search is done once a frame has passed without a new one.
@@ -16,9 +16,15 @@ pub fn snapshot(search: Search, frames: Int) -> Snapshot {
   claim result.is_done == (frames > search.steps.size)
   claim result.step == search.steps[result.comparisons - 1]
 
+  // The matches so far are those that the steps shown have completed, and in the end all of them.
+  claim result.matches == completed_by(search.steps[..result.comparisons])
+  claim if frames >= search.steps.size { result.matches == search.matches }
+
   comparisons = min(frames, search.steps.size)
   step = search.steps[comparisons - 1]
   settled = if step.is_match() { step.start + 1 } else { step.start }
+  proof moves_forward(search)
+  proof completed_before(search.steps, comparisons, settled)
   matches = search.matches.filter(start => start < settled)
   Snapshot { comparisons, step, is_done: frames > comparisons, matches }
 }

@@ -83,3 +83,12 @@ pub fn Search.new(method: Method, text: [Letter], word: [Letter]) -> Search {
   proof occurrences.none_between(text, word, place.start, text.size)
   Search { method, text, word, table, steps: made, matches }
 }
+
+// The word never moves back, so no later step stands before the place where a jump lands.
+pub proof fn moves_forward(search: Search) {
+  claim every later, step in search.steps {
+    every earlier in 0..later {
+      start_after(search.steps[earlier], search.table) <= step.start
+    }
+  }
+}

@@ -17,6 +17,21 @@ pub spec fn completed_by(made: [Step]) -> [Int] {
   made.filter(step => step.is_match()).map(step => Int(step.start))
 }
 
+// If a position divides the matches of the first steps from those of the rest, it can pick them
+// out.
+pub proof fn completed_before(made: [Step], count: Int, position: Int) {
+  require 0 <= count <= made.size
+  require every i, step in made {
+    if step.is_match() { (step.start < position) == (i < count) }
+  }
+
+  claim completed_by(made).filter(start => start < position) == completed_by(made[..count])
+
+  if made.size > 0 {
+    completed_before(made[..made.size - 1], min(count, made.size - 1), position)
+  }
+}
+
 // Where the word stands, and how many of its letters are known to agree with the passage there.
 pub data Place { start: Int, agreed: Int }
 
