@@ -1,9 +1,10 @@
 // What there is to see of a search, after some of its steps.
 import ./letters { Mark }
 import ./occurrences { rules_out }
+import ./reads { was_read }
 import ./search { Search, moves_forward }
-import ./steps { Step, completed_before, completed_by }
-import ./verdicts { Fate, verdict_at }
+import ./steps { Step, completed_before, completed_by, start_after }
+import ./verdicts { Fate, is_skipped, settles, verdict_at }
 
 // `step` is the latest comparison. A search is done once a frame has passed without a new one.
 pub data Snapshot { comparisons: Int, step: Step, is_done: Bool, matches: List<Int> }
@@ -45,12 +46,28 @@ pub fn marks(search: Search, now: Snapshot) -> List<Mark> {
 
 // What has been decided so far about the word beginning at this position.
 pub fn fate_at(search: Search, now: Snapshot, position: Int) -> Fate? {
+  spec is_settled = any index in 0..min(now.comparisons, search.steps.size) {
+    settles(search, index, position)
+  }
+
+  claim result == if is_settled { verdict_at(search, position)?.fate } else { none }
+
   verdict = try verdict_at(search, position)
   if verdict.step < now.comparisons { verdict.fate } else { none }
 }
 
 // How far the word has jumped from this position, if it has.
 pub fn jump_from(search: Search, now: Snapshot, position: Int) -> Int? {
+  // It's the shift in the entry that a step used there, once that step has been shown.
+  claim every shift: Int {
+    (result == shift) == any index, step in search.steps {
+      index < now.comparisons
+        and step.start == position
+        and step.entry is some(entry)
+        and search.table[entry].shift == shift
+    }
+  }
+
   verdict = try verdict_at(search, position)
   step = search.steps[verdict.step]
   if verdict.step >= now.comparisons or step.start != position { return none }
@@ -71,10 +88,20 @@ pub fn next_skip(search: Search, now: Snapshot) -> Int? {
 pub data Skip { position: Int, witness: Int, from: Int, entry: Size }
 
 pub fn skip_at(search: Search, position: Int) -> Skip? {
+  claim (result is not none) == is_skipped(search, position)
   claim if result is some(skip) {
     skip.position == position
       and rules_out(search.text, search.word, position, skip.witness)
       and skip.from < position < skip.from + search.table[skip.entry].shift
+  }
+
+  // The search really made that jump, and had read the witness by then.
+  claim if result is some(skip) {
+    any index, step in search.steps {
+      step.start == skip.from
+        and step.entry == skip.entry
+        and was_read(search.steps, index + 1, skip.witness)
+    }
   }
 
   verdict = try verdict_at(search, position)

@@ -76,6 +76,11 @@ pub spec fn start_after(step: Step, table: [Entry]) -> Int {
   if step.entry is some(index) { step.start + table[index].shift } else { step.start }
 }
 
+// Whether the word ever stands at this position.
+pub spec fn is_tried(made: [Step], start: Int) -> Bool {
+  any step in made { step.start == start }
+}
+
 pub spec fn skips_no_match(step: Step, text: [Letter], word: [Letter], table: [Entry]) -> Bool {
   every start in step.start + 1..start_after(step, table) { not occurs_at(text, word, start) }
 }

@@ -1,8 +1,8 @@
 // What a search decided about each position where the word might begin, and why.
 import ./occurrences { occurs_at, rules_out }
 import ./reads { was_read }
-import ./search { Search }
-import ./steps { jump_is_safe }
+import ./search { Search, moves_forward }
+import ./steps { is_tried, jump_is_safe, start_after }
 
 // A witness is the position of the passage's letter that rules the word out.
 pub type Fate = found | failed(witness: Int) | skipped(witness: Int)
@@ -13,11 +13,18 @@ pub data Verdict { step: Int, fate: Fate }
 pub fn verdict_at(search: Search, start: Int) -> Verdict? {
   claim (result is not none) == (0 <= start <= search.text.size - search.word.size)
   claim if result is some(verdict) { is_fair(verdict, search, start) }
+  claim every index in 0..search.steps.size {
+    if result is some(verdict) { (verdict.step == index) == settles(search, index, start) }
+  }
+
+  claim (result?.fate is some(:skipped(_))) == is_skipped(search, start)
+  claim never panics
 
   if not (0 <= start <= search.text.size - search.word.size) { return none }
   index = search.steps.partition_point(step => step.start <= start) - 1
   step = search.steps[index]
   entry = search.table[step.entry else panic("an attempt ends with a jump")]
+  proof moves_forward(search)
   proof jump_is_safe(search.text, search.word, step.start, entry)
   fate: Fate = if start > step.start {
     :skipped(step.start + entry.clashes[start - step.start - 1])
@@ -37,4 +44,14 @@ pub spec fn is_fair(verdict: Verdict, search: Search, start: Int) -> Bool {
     :failed(witness) | :skipped(witness) => rules_out(search.text, search.word, start, witness)
       and was_read(search.steps, verdict.step + 1, witness)
   }
+}
+
+// Whether this step moves the word off the position, or over it.
+pub spec fn settles(search: Search, index: Int, start: Int) -> Bool {
+  search.steps[index].start <= start < start_after(search.steps[index], search.table)
+}
+
+// The word would fit here, but never stands here.
+pub spec fn is_skipped(search: Search, start: Int) -> Bool {
+  0 <= start <= search.text.size - search.word.size and not is_tried(search.steps, start)
 }
