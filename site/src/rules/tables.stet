@@ -108,3 +108,37 @@ pub fn build(method: Method, word: [Letter]) -> List<Entry> {
 
   clues_for(method, word).map(clue => entry_for(word, clue))
 }
+
+// Each entry of a table has the shift that a textbook defines. The code and the claims above share
+// `is_clash`, so this is worded without it.
+pub proof fn shift_is_the_textbooks(method: Method, word: [Letter], table: [Entry], index: Size) {
+  require word.size > 0 and is_table_for(method, word, table) and index < table.size
+
+  spec shift = table[index].shift
+  spec last = word.size - 1
+  claim match table[index].clue {
+    :nothing | :matched(0) => shift == 1
+    :matched(count) => overlaps_itself(word, count, shift)
+      and every shorter in 1..shift { not overlaps_itself(word, count, shorter) }
+    :ends_on(letter) => shift <= last
+      and word[last - shift] == letter
+      and every shorter in 1..shift { word[last - shorter] != letter }
+    :ends_on_other => shift == word.size
+  }
+
+  entry = table[index]
+  prove every shorter in 1..shift {
+    is_clash(word, entry.clue, shorter, entry.clashes[shorter - 1])
+  }
+
+  if entry.clue is :ends_on(letter) {
+    prove every i in last - shift + 1..last { word[i] != letter } by {
+      prove is_clash(word, entry.clue, last - i, entry.clashes[last - i - 1])
+    }
+  }
+}
+
+// Whether the word's first `count` letters agree with themselves after a slide that's no longer.
+pub spec fn overlaps_itself(word: [Letter], count: Int, slide: Int) -> Bool {
+  1 <= slide <= count and every i in slide..count { word[i] == word[i - slide] }
+}
