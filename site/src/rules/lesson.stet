@@ -26,6 +26,15 @@ pub type Lesson {
   claim every search in @searches { search.matches == @searches[0].matches }
 
 pub fn Lesson.new(passage: Str, typed_word: Str, ignores_case: Bool = false) -> Lesson {
+  spec passage_letters = letters_of(passage, max_passage, ignores_case)
+  spec word_letters = letters_of(typed_word, max_word + 1, ignores_case)
+
+  // Every word that fits gets a lesson, and it's a lesson about what was typed.
+  claim succeeds == (1 <= word_letters.size <= min(max_word, passage_letters.size))
+  claim if succeeds {
+    result.text == passage_letters and result.word == word_letters
+  }
+
   kept = unicode.first_graphemes(passage, max_passage)
   text = letters.split(kept, ignores_case: ignores_case)
   word =
@@ -41,6 +50,10 @@ pub fn Lesson.new(passage: Str, typed_word: Str, ignores_case: Bool = false) -> 
     Search(:horspool, text, word),
   ]
   Lesson { text, word, is_cut_short: kept.size < passage.size, searches }
+}
+
+spec fn letters_of(typed: Str, limit: Size, ignores_case: Bool) -> [Letter] {
+  letters.split(unicode.first_graphemes(typed, limit), ignores_case: ignores_case)
 }
 
 pub fn Lesson.most_entries(self) -> Int {
