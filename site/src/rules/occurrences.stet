@@ -8,6 +8,10 @@ pub spec fn occurs_at(text: [Letter], word: [Letter], start: Int) -> Bool {
 }
 
 pub spec fn before(text: [Letter], word: [Letter], end: Int) -> [Int] {
+  claim every later in 0..result.size {
+    every earlier in 0..later { result[earlier] < result[later] }
+  }
+
   range_list(0, end).filter(start => occurs_at(text, word, start))
 }
 

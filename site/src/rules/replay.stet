@@ -112,6 +112,8 @@ pub fn skip_at(search: Search, position: Int) -> Skip? {
 
 // Whether the passage's letter at this position is part of a match.
 pub fn is_in_match(search: Search, position: Int) -> Bool {
+  claim result == any start in search.matches { start <= position < start + search.word.size }
+
   begun = search.matches.partition_point(start => start <= position)
   begun > 0 and position < search.matches[begun - 1] + search.word.size
 }

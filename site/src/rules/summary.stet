@@ -10,6 +10,8 @@ pub data Score { method: Method, comparisons: Int, tried: Int, skipped: Int, unr
 pub Score is fields.Fields
 
 pub fn score(search: Search) -> Score {
+  claim result.method == search.method and result.comparisons == search.steps.size
+
   fates = List.filled_by(search.text.size, position => verdict_at(search, position)?.fate)
   Score {
     method: search.method,
