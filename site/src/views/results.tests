@@ -1,4 +1,5 @@
 import test_tabs { css }
+import ../model { samples }
 import ../reading { open_results }
 
 with test_tabs
@@ -18,4 +19,35 @@ test "the chart follows each method's reads" {
   expect tab.attribute(css("polyline.method-horspool"), "points") == "1,2 2,5 4,3"
   expect tab.texts(css(".axis span")) == ["0", "6", "1", "9"]
   expect tab.attribute(css(".chart svg"), "viewBox") == "1 -6 8 6"
+}
+
+test "each sample's scoreboard and chart are the textbook's" {
+  sample = samples[each(0..samples.size)]
+  tab = sample.open()
+  tab.click("See what was read")
+  runs = sample.runs()
+  cells = tab.texts(css("tbody tr > *"))
+  for row, run in runs {
+    tried = run.comparisons.count(comparison => comparison.is_last)
+    figures = [
+      Int(run.comparisons.size),
+      tried,
+      run.room() - tried,
+      run.reads().count(count => count == 0),
+    ]
+    expect cells[5 * row + 1..5 * row + 5].map(cell => cell.replace(",", ""))
+      == figures.map(figure => "{figure}")
+
+    var corners = List<Text>()
+    for i, comparison in run.comparisons {
+      if i == 0 or run.comparisons[i - 1].is_last or comparison.is_last {
+        corners.push("{i + 1},{comparison.position}")
+      }
+    }
+
+    expect tab.attribute(css("polyline.method-{run.method.name}"), "points") == corners.join(" ")
+  }
+
+  expect tab.texts(css(".axis span"))
+    == ["0", (runs[0].text.size - 1).with_commas(), "1", model.most_steps(runs).with_commas()]
 }

@@ -1,4 +1,5 @@
 import test_tabs { BrowserTab, css }
+import ../model { Run, samples }
 import ../reading { open_results, shown }
 import ../rules/tables { Method }
 
@@ -74,4 +75,73 @@ test "a character can be kept, left by the arrow keys, and followed back to its 
   expect shown(tab, :kmp, ".caption span").starts_with("“x” at 2 was read twice.")
   tab.click("See that step")
   expect reading.progress(tab) == "Step 4 of 8"
+}
+
+test "each sample's matches and total of reads are the textbook's" {
+  sample = samples[each(0..samples.size)]
+  tab = sample.open()
+  tab.click("See what was read")
+  for run in sample.runs() {
+    matches = run.matches()
+    positions = matches.map(start => "{start}").join(", ")
+    expect shown(tab, run.method, ".found")
+      == "{matches.size.with_noun("match", "matches")}, at {positions}"
+    expect shown(tab, run.method, ".total") == run.comparisons.size.with_noun("read", "reads")
+  }
+}
+
+test "a match at the very end of the longest passage is listed at its position" {
+  tab = reading.open_with("", "ab")
+  tab.paste("Passage", "-".repeat(100) + "ab" + "-".repeat(2896) + "abab")
+  tab.click("See what was read")
+  expect tab.texts(css(".shading .found")) == List.filled(3, "2 matches, at 100, 2998")
+}
+
+test "each sample's characters are shaded and underlined as the textbook reads them" {
+  sample = samples[each(0..samples.size)]
+  tab = sample.open()
+  tab.click("See what was read")
+  for run in sample.runs() {
+    (counts, matches) = (run.reads(), run.matches())
+    for (shade, least, most) in [
+      ("unread", 0, 0), ("once", 1, 1), ("twice", 2, 2), ("few", 3, 4), ("several", 5, 8),
+      ("many", 9, 24),
+    ] {
+      expect drawn_with(tab, run, "shade-{shade}")
+        == letters_where(run, position => least <= counts[position] <= most)
+    }
+
+    expect drawn_with(tab, run, "matched")
+      == letters_where(run, position => matches.any(start => 0 <= position - start < run.word.size))
+  }
+}
+
+// A tab trims the texts that it reads, so a space comes back empty.
+fn drawn_with(tab: BrowserTab, run: Run, class: Str) -> Text {
+  tab.texts(css(".method-{run.method.name} .passage .{class}"))
+    .map(letter => letter.pad_end(1))
+    .join("")
+}
+
+fn letters_where(run: Run, is_wanted: fn(Int) -> Bool) -> Text {
+  var found = ""
+  for position, letter in run.text {
+    if is_wanted(position) { found.add(letter) }
+  }
+
+  found
+}
+
+test "far into a passage, pointing tells the textbook's story and lights the character to blame" {
+  set_time_limit(120s)
+  tab = model.large.open()
+  tab.click("See what was read")
+  for run in model.large.runs() {
+    for position in [10, 29, 1336] {
+      tab.hover(css(character(run.method, position)))
+      witness = run.witnesses(position)
+        .first_where(fair => tab.count(css("{character(run.method, fair)}.witness")) == 1)
+      expect shown(tab, run.method, ".caption span") == run.story(position, witness)
+    }
+  }
 }

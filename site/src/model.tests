@@ -1,0 +1,126 @@
+// What the page ought to show, worked out from the textbook's searches and not from the rules.
+import test_tabs { BrowserTab }
+import ./examples
+import ./reading { open_with }
+import ./rules/tables { Method }
+import ./rules/textbook
+
+// Each of a sample's characters is one code point.
+pub data Sample { passage: Text, word: Text }
+
+// This has the longest word and over a thousand characters, so that every figure on the page gets
+// large. It ends with a dozen matches, and some of its characters take several bytes.
+pub const large = Sample {
+  word: "é".repeat(11) + " " + "é".repeat(11) + "z",
+  passage: "é".repeat(30)
+    + ("é".repeat(11) + " ").repeat(3)
+    + "Ж, 🙂 or z? ".repeat(90)
+    + ("é".repeat(11) + " " + "é".repeat(11) + "z").repeat(12)
+    + " The end.",
+}
+
+pub const samples: List<Sample> =
+  examples.all.map(example => Sample { passage: example.passage, word: example.word }) + [large]
+
+pub fn Sample.open(self) -> BrowserTab {
+  tab = open_with("", @word)
+  tab.paste("Passage", @passage)
+  tab
+}
+
+// `is_last` says that the word moves on after this comparison.
+pub data Comparison { start: Int, position: Int, is_last: Bool }
+
+pub data Run { method: Method, text: List<Text>, word: List<Text>, comparisons: List<Comparison> }
+
+pub fn Sample.runs(self) -> List<Run> {
+  Method.all.map(method => Run(method, characters(@passage), characters(@word)))
+}
+
+fn characters(typed: Str) -> List<Text> {
+  var found = List<Text>()
+  for character in typed.chars { found.push("{character}") }
+  found
+}
+
+fn Run.new(method: Method, text: [Text], word: [Text]) -> Run {
+  compared = match method {
+    :plain => textbook.plain(text, word)
+    :kmp => textbook.kmp(text, word)
+    :horspool => textbook.horspool(text, word)
+  }
+
+  starts = compared.map(((position, offset)) => position - offset)
+  comparisons = List.filled_by(compared.size, i => {
+    Comparison {
+      start: starts[i],
+      position: compared[i].0,
+      is_last: starts.get(i + 1) != starts[i],
+    }
+  })
+
+  Run { method, text, word, comparisons }
+}
+
+pub fn most_steps(runs: [Run]) -> Int { runs.map(run => run.comparisons.size).max() else 0 }
+
+// How many positions the word fits at.
+pub fn Run.room(self) -> Int { @text.size - @word.size + 1 }
+
+pub fn Run.occurs_at(self, start: Int) -> Bool {
+  start < @room() and @text[start..start + @word.size] == @word
+}
+
+pub fn Run.matches(self) -> List<Int> {
+  List.filled_by(@room(), start => Int(start)).filter(start => @occurs_at(start))
+}
+
+pub fn Run.reads(self) -> List<Int> {
+  var counts = List.filled(@text.size, 0)
+  for comparison in @comparisons { counts[comparison.position] += 1 }
+  counts
+}
+
+// The comparison that ends the attempt at this position, unless there was no attempt.
+pub fn Run.last_at(self, start: Int) -> Comparison? {
+  @comparisons.last_where(comparison => comparison.start == start)
+}
+
+// Every character that could fairly be blamed for skipping this position.
+pub fn Run.witnesses(self, skipped: Int) -> List<Int> {
+  @comparisons
+    .filter(made => made.start < skipped <= made.position)
+    .map(made => made.position)
+    .filter(position => @text[position] != @word[position - skipped])
+}
+
+// What became of a position. If it was skipped, `witness` has to be one of its witnesses.
+pub fn Run.story(self, position: Int, witness: Int?) -> Text {
+  count = @comparisons.count(made => made.position == position)
+  times = if count < 3 {
+    ["never read", "read once", "read twice"][count]
+  } else {
+    "read {count} times"
+  }
+
+  fate = if position >= @room() {
+    "There’s no room for the word to begin here."
+  } else if @occurs_at(position) {
+    "A match begins here."
+  } else if @last_at(position) is some(last) {
+    "The word was tried here, and failed on {quoted(@text[last.position])} at {last.position}."
+  } else {
+    "Skipped. {@reason(position, witness else panic("no fair witness was given for {position}"))}"
+  }
+
+  "{quoted(@text[position])} at {position} was {times}. {fate}"
+}
+
+pub fn Run.reason(self, skipped: Int, witness: Int) -> Text {
+  "A match at {skipped} would need {quoted(@word[witness - skipped])} at {witness}, "
+    + "but the search had already read {quoted(@text[witness])} there."
+}
+
+pub fn visible(letters: Str) -> Text { letters.replace(" ", "␣") }
+
+pub fn quoted(letters: Str) -> Text { "“{visible(letters)}”" }
