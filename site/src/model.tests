@@ -64,6 +64,63 @@ fn Run.new(method: Method, text: [Text], word: [Text]) -> Run {
 
 pub fn most_steps(runs: [Run]) -> Int { runs.map(run => run.comparisons.size).max() else 0 }
 
+pub data Row { label: Text, shift: Int }
+
+pub fn Run.table(self) -> List<Row> {
+  var rows = List<Row>()
+  match @method {
+    :plain => rows.push(Row { label: "always", shift: 1 })
+    :kmp => {
+      rows.push(Row { label: "0", shift: 1 })
+      for i, border in textbook.prefix_function(@word) {
+        rows.push(Row { label: "{i + 1}", shift: i + 1 - border })
+      }
+    }
+    :horspool => {
+      rows.push(Row { label: "other", shift: @word.size })
+      for letter, shift in textbook.bad_character_shifts(@word) {
+        rows.push(Row { label: visible(letter), shift })
+      }
+    }
+  }
+
+  rows
+}
+
+// The row of the table that moves the word after this comparison, if it moves.
+pub fn Run.row_for(self, made: Comparison) -> Row? {
+  if not made.is_last { return none }
+  rows = @table()
+  last = visible(@text[made.start + @word.size - 1])
+  match @method {
+    :plain => rows[0]
+    :kmp => rows[if @occurs_at(made.start) { @word.size } else { made.position - made.start }]
+    :horspool => rows.first_where(row => row.label == last) else rows[0]
+  }
+}
+
+pub fn Run.narration(self, made: Comparison) -> Text {
+  seen = "{quoted(@text[made.position])} at {made.position}"
+  row = @row_for(made) else return "{seen} matches."
+  outcome = if @occurs_at(made.start) {
+    "completes a match at {made.start}"
+  } else {
+    "isn’t {quoted(@word[made.position - made.start])}"
+  }
+
+  jump = match @method {
+    :plain => "Slide 1"
+    :kmp => {
+      kept = (row.label.to_int() else panic("KMP's labels are counts")) - row.shift
+      "With {row.label} matched, slide {row.shift}" + if kept > 0 { " and keep {kept}" } else { "" }
+    }
+    :horspool =>
+      "With {quoted(@text[made.start + @word.size - 1])} over the word’s end, slide {row.shift}"
+  }
+
+  "{seen} {outcome}. {jump}."
+}
+
 // How many positions the word fits at.
 pub fn Run.room(self) -> Int { @text.size - @word.size + 1 }
 

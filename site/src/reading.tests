@@ -23,6 +23,11 @@ pub fn open_at_step(passage: Str, word: Str, step: Int) -> BrowserTab {
   tab
 }
 
+// The slider counts from 0, and KMP's table has one more entry than the word has characters.
+pub fn go_to_step(tab: BrowserTab, step: Int) {
+  tab.type("Progress", "{tab.value("Word to find").char_count() + step}")
+}
+
 // The position at which an element is drawn on one method's tape.
 pub fn drawn_at(tab: BrowserTab, method: Method, selector: Str) -> Int? {
   style = try tab.attribute(css(".method-{method.name} {selector}"), "style")

@@ -19,3 +19,12 @@ test "the story of every position in each sample is the textbook's" {
     }
   }
 }
+
+test "every comparison in each sample is told as the textbook makes it" {
+  for run in samples[each(0..samples.size)].runs() {
+    search = Search(run.method, run.text, run.word)
+    for i, made in run.comparisons {
+      expect describe(search, replay.snapshot(search, i + 1)) == run.narration(made)
+    }
+  }
+}
