@@ -1,4 +1,5 @@
-import test_tabs
+import test_tabs { BrowserTab, css }
+import ../model { Row, Run, Sample, quoted }
 import ../reading { open_with, shown }
 
 with test_tabs
@@ -38,4 +39,57 @@ test "with no overlap, the word slides past all that matched" {
   expect shown(tab, :kmp, ".explanation")
     == "What if only “wo” matched? "
       + "The word can’t begin again inside that, so it slides past it all, by 2."
+}
+
+test "long tables fill with the textbook's entries, each with its own staircase and answer" {
+  set_time_limit(120s)
+  word = each("abracadabra", model.large.word)
+  sample = Sample { passage: word, word }
+  tab = sample.open()
+  runs = sample.runs().filter(run => run.method != :plain)
+  entries = runs[0].table().size
+  for filled in 1..=entries {
+    expect reading.progress(tab) == "Entry {filled} of {entries}"
+    for run in runs {
+      rows = run.table()
+      if filled > rows.size { continue }
+      cells = List.filled_by(rows.size, i => if i < filled {
+        "{rows[i].label} {rows[i].shift}"
+      } else {
+        "{rows[i].label} ?"
+      })
+
+      expect shown(tab, run.method, ".entry > *") == cells.join(" ")
+      expect shown(tab, run.method, ".current > *") == cells[filled - 1]
+      check_staircase(tab, run, rows[filled - 1])
+    }
+
+    tab.click("Step")
+  }
+}
+
+fn check_staircase(tab: BrowserTab, run: Run, row: Row) {
+  method = run.method
+  expect shown(tab, method, ".slid b") == List.filled_by(row.shift, i => "{i + 1}").join(" ")
+  expect shown(tab, method, ".slid small") == "✕ ".repeat(row.shift - 1) + "fits"
+  expect tab.count(css(".method-{method.name} .mark-differs")) == row.shift - 1
+  expect tab.name_of(css(".method-{method.name} .frame"))
+    == "The first slide that fits the clue is {row.shift}."
+
+  kept = if method == :kmp {
+    (row.label.to_int() else panic("KMP's labels are counts")) - row.shift
+  } else {
+    0
+  }
+
+  answer = if kept > 0 {
+    "ends in {quoted(run.word[..kept].join(""))}, which is also how the word begins. "
+      + "Lining those up takes a slide of {row.label} − {kept} = {row.shift}."
+  } else if method == :horspool and row.label != "other" {
+    "slides by {row.shift}, which brings its nearest earlier “{row.label}” underneath."
+  } else {
+    " by {row.shift}."
+  }
+
+  expect shown(tab, method, ".explanation").ends_with(answer)
 }

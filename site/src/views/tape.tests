@@ -1,5 +1,7 @@
 import test_tabs { css, wait }
+import ../model
 import ../reading { drawn_at, open_at_step, shown }
+import ../rules/tables { Method }
 
 with test_tabs
 
@@ -65,4 +67,24 @@ test "an earlier skip lights the entry that caused it, until the focus leaves" {
   expect shown(tab, :horspool, ".current > *") == "c 3"
   tab.click("Passage")
   expect shown(tab, :horspool, ".current > *") == "other 6"
+}
+
+test "far into a passage, each position under the longest jump blames a fair character" {
+  set_time_limit(120s)
+  method = each(Method.kmp, Method.horspool)
+  run = model.large.runs()[Int(method)]
+  index = run.comparisons.find_last_where(made => made.start == 1296) else panic("a match is there")
+  tab = model.large.open()
+  reading.go_to_step(tab, index + 1)
+  expect shown(tab, method, ".latest") == "+24"
+  for position in 1297..1320 {
+    tab.hover(css(skipped(method.name, position)))
+    witness = drawn_at(tab, method, ".witness") else panic("no character is lit")
+    expect run.witnesses(position).has(witness)
+    expect shown(tab, method, ".narration") == run.reason(position, witness)
+    expect drawn_at(tab, method, ".pointed") == position
+      and drawn_at(tab, method, ".phantom") == position
+    expect shown(tab, method, ".phantom .mark-differs")
+      == model.visible(run.word[witness - position])
+  }
 }
