@@ -36,3 +36,14 @@ test "far into a passage, the comparison is in view and the arc ends where the w
   expect is_near(arc.x, middle(tab, ".method-horspool .word .tile:first-child"))
   expect is_near(arc.x + arc.width, middle(tab, ".method-horspool .column:has(.compared) + *"))
 }
+
+test "the longest arc spans its whole jump, and a skip's clash is under its character" {
+  set_time_limit(120s)
+  tab = open_at_step("-".repeat(60), "abcdefghijklmnopqrstuvwx", 1)
+  tab.click("Why was position 12 skipped?")
+  wait(1s)
+  arc = tab.bounding_box(css(".method-horspool .latest"))
+  expect is_near(arc.x, middle(tab, ".method-horspool .column:nth-child(1)"))
+  expect is_near(arc.x + arc.width, middle(tab, ".method-horspool .column:nth-child(25)"))
+  expect is_near(middle(tab, ".phantom .compared"), middle(tab, ".witness .tile"))
+}
