@@ -76,12 +76,29 @@ pub fn jump_from(search: Search, now: Snapshot, position: Int) -> Int? {
 
 // The number of the next comparison that makes the word jump over a position.
 pub fn next_skip(search: Search, now: Snapshot) -> Int? {
+  require search.steps.get(now.comparisons - 1) == now.step
+  claim if result is some(number) { number > now.comparisons and is_leap(search, number - 1) }
+  claim every index in now.comparisons..search.steps.size {
+    if is_leap(search, index) { result is some(number) and number - 1 <= index }
+  }
+
+  proof moves_forward(search)
   for position in now.step.start..search.text.size {
+    invariant every index in now.comparisons..search.steps.size {
+      if is_leap(search, index) { search.steps[index].start + 1 >= position }
+    }
+
     verdict = try verdict_at(search, position)
     if verdict.fate is :skipped(_) and verdict.step >= now.comparisons { return verdict.step + 1 }
   }
 
   none
+}
+
+// Whether this step jumps over a position where the word would fit.
+pub spec fn is_leap(search: Search, index: Int) -> Bool {
+  next = search.steps[index].start + 1
+  settles(search, index, next) and is_skipped(search, next)
 }
 
 // A position that was passed over by the jump `from` an earlier one, with the table's `entry`.

@@ -13,6 +13,10 @@ pub fn is_known(clue: Clue, word_size: Int, offset: Int) -> Bool {
 // A slide that's too short shows just the clash that rules it out. The shift shows what agrees.
 pub fn marks(entry: Entry, word_size: Size, slide: Int) -> List<Mark> {
   require 1 <= slide <= entry.shift
+  claim result.size == word_size
+  claim every i, mark in result {
+    (mark == :differs) == (entry.clashes.get(slide - 1) == slide + i and slide < entry.shift)
+  }
 
   List.filled_by(word_size, i => {
     if slide < entry.shift {
