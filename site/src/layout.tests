@@ -13,10 +13,11 @@ fn is_near(a: F64, b: F64) -> Bool { (a - b).abs() < 1.0 }
 
 test "each clash in a staircase is under the clue that it contradicts" {
   set_time_limit(120s)
-  tab = open_with("a wordy passage", "word")
+  word = each("word", "abcdefghijklmnopqrstuvwx")
+  tab = open_with("a wordy passage, and a long one", word)
   wait(2s)
   clue = middle(tab, ".method-horspool .known")
-  for rung in 3..=5 {
+  for rung in 3..=word.size + 1 {
     expect is_near(middle(tab, ".method-horspool .rung:nth-child({rung}) .mark-differs"), clue)
   }
 }

@@ -62,6 +62,10 @@ test "long tables fill with the textbook's entries, each with its own staircase 
       expect shown(tab, run.method, ".entry > *") == cells.join(" ")
       expect shown(tab, run.method, ".current > *") == cells[filled - 1]
       check_staircase(tab, run, rows[filled - 1])
+      if run.method == :kmp and 1 < filled < entries {
+        matched = quoted(run.word[..filled - 1].join(""))
+        expect shown(tab, :kmp, ".explanation strong") == "What if only {matched} matched?"
+      }
     }
 
     tab.click("Step")

@@ -48,6 +48,10 @@ test "each sample's scoreboard and chart are the textbook's" {
     expect tab.attribute(css("polyline.method-{run.method.name}"), "points") == corners.join(" ")
   }
 
-  expect tab.texts(css(".axis span"))
-    == ["0", (runs[0].text.size - 1).with_commas(), "1", model.most_steps(runs).with_commas()]
+  (last, steps) = (runs[0].text.size - 1, model.most_steps(runs))
+  expect tab.texts(css(".axis span")) == ["0", last.with_commas(), "1", steps.with_commas()]
+  expect tab.attribute(css(".chart svg"), "viewBox") == "1 -{last} {steps - 1} {last}"
+  expect tab.texts(css(".extent")).join("")
+    == "The passage has {(last + 1).with_commas()} characters, "
+      + "and {runs[0].room().with_commas()} positions to try or skip."
 }

@@ -144,4 +144,10 @@ test "far into a passage, pointing tells the textbook's story and lights the cha
       expect shown(tab, run.method, ".caption span") == run.story(position, witness)
     }
   }
+
+  // KMP jumps over 1300 as it completes the match at 1296.
+  tab.click(css(character(:kmp, 1300)))
+  tab.click("See that step")
+  expect shown(tab, :kmp, ".narration")
+    == "“z” at 1319 completes a match at 1296. With 24 matched, slide 24."
 }

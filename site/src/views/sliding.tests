@@ -74,8 +74,11 @@ fn check_lane(tab: BrowserTab, run: Run, step: Int) {
   latest = made[made.size - 1]
   expect drawn_at(tab, method, ".word") == latest.start
   expect shown(tab, method, ".word .tile") == run.word.map(letter => visible(letter)).join(" ")
+  covered = if step == made.size { latest.start } else { run.text.size }
+  expect tab.attribute(css(".method-{method.name} .covered"), "width") == "{covered}"
   if step == made.size {
     check_comparison(tab, run, latest)
+    check_marks(tab, run, made.filter(comparison => comparison.start == latest.start))
   } else {
     expect shown(tab, method, ".narration")
       == "Finished. From {run.room()} on, there’s no room for the word."
@@ -93,6 +96,23 @@ fn check_comparison(tab: BrowserTab, run: Run, made: Comparison) {
   expect shown(tab, run.method, ".narration") == run.narration(made)
   expect shown(tab, run.method, ".current > *")
     == (run.row_for(made).map(row => "{row.label} {row.shift}") else "")
+}
+
+// The word and the passage both show what this attempt has compared, and what KMP kept from before.
+fn check_marks(tab: BrowserTab, run: Run, attempt: [Comparison]) {
+  start = attempt[0].start
+  compared = attempt.map(made => made.position).sorted()
+  kept = if run.method == :kmp { compared[0] - start } else { 0 }
+  for (mark, positions) in [
+    ("same", compared.filter(position => run.text[position] == run.word[position - start])),
+    ("differs", compared.filter(position => run.text[position] != run.word[position - start])),
+    ("remembered", List.filled_by(kept, offset => start + offset)),
+  ] {
+    expect shown(tab, run.method, ".column:has(.mark-{mark}) .index")
+      == positions.map(position => "{position}").join(" ")
+    expect shown(tab, run.method, ".word .mark-{mark}")
+      == positions.map(position => visible(run.word[position - start])).join(" ")
+  }
 }
 
 // Only the columns near the view are drawn, so this begins by asking which those are.
