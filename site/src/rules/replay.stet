@@ -3,7 +3,7 @@ import ./letters { Mark }
 import ./occurrences { rules_out }
 import ./reads { was_read }
 import ./search { Search, moves_forward }
-import ./steps { Step, completed_before, completed_by, start_after }
+import ./steps { Step, completed_before, completed_by }
 import ./verdicts { Fate, is_skipped, settles, verdict_at }
 
 // `step` is the latest comparison. A search is done once a frame has passed without a new one.

@@ -48,6 +48,8 @@ pub fn Search.new(method: Method, text: [Letter], word: [Letter]) -> Search {
   while place.start + word.size <= text.size {
     decreases (text.size - place.start, word.size - place.agreed)
     invariant if method == :kmp { made.size <= 2 * place.start + place.agreed }
+
+    // What the search believes of the passage, and has recorded about it, is true.
     invariant is_justified(place, method, text, word)
     invariant every step in made { is_honest(step, text, word, table) }
 
@@ -69,7 +71,6 @@ pub fn Search.new(method: Method, text: [Letter], word: [Letter]) -> Search {
       proof jump_is_safe(text, word, step.start, table[index])
     }
 
-    prove skips_no_match(step, text, word, table)
     proof reads.after_step(made, step, place, method, text, word, table)
     made.push(step)
     if step.is_match() { matches.push(step.start) }
