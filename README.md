@@ -21,25 +21,39 @@ Two tables go by KMP's name, and the brief doesn't choose. This page has the one
 
 ## The rules, and what's proved
 
-Each search is run once and recorded, and the page replays that record. These are proved of the record, for every passage and every word that isn't empty.
+Each search is run once and recorded, and the page replays that record. These are proved of the record and of the values that the views are given, for every passage and every word that isn't empty.
 
 | Rule | In site/src/rules |
 |-|-|
-| All three methods report the same matches, which are exactly the places where the word occurs, overlapping ones included. | lesson.stet, search.stet |
-| No jump passes over a real match. | search.stet |
+| **Matches.** All three methods report the same ones, which are exactly the places where the word occurs, overlapping ones included. | lesson.stet, search.stet |
+| Every character of a match has been compared by the time that it's reported. | search.stet |
+| The matches so far are those that the steps so far have completed, and by a search's last step that's all of them. The characters to underline are exactly those inside a match. | replay.stet |
+| **Jumps.** None passes over a real match. | search.stet |
 | The word only moves by the shift in an entry of that method's table, and only by an entry that applies to the passage there. | search.stet, steps.stet |
-| Every slide that's shorter than an entry's shift is ruled out by a character, wherever that entry applies. That the shift is as long as the textbook's is only tested. | tables.stet, steps.stet |
-| The character that's blamed for a skip differs from the one that the word would need, and the search had already read it. | verdicts.stet |
-| A method's count goes up by one at each step, which shows its next comparison, until it has none left. | replay.stet |
+| Each entry's shift is the one that the textbook defines. Every shorter slide is ruled out by a character, wherever that entry applies, and that's the one that its staircase marks. | tables.stet, steps.stet, staircase.stet |
+| A lane's jumps are exactly those that its steps so far have made, each with its entry's shift. | replay.stet |
+| **Skips.** The skipped positions are exactly those where the word fits and never stood. Each has a character to blame, which differs from the one that the word would need, and which the search had read before it jumped. | verdicts.stet, replay.stet |
+| A position becomes tried, matched or skipped at the step that moves the word off it or over it. The next skip is the first step to come that jumps over a position. | verdicts.stet, replay.stet |
+| **Counts.** A method's count goes up by one at each step, which shows its next comparison, until it has none left. Its score is the number of all its steps. | replay.stet, summary.stet |
+| A lesson has a frame for every entry and every comparison of every method. Stepping goes through them one at a time and misses none, and a step back undoes a step. | lesson.stet |
 | Each character's count of reads is the number of comparisons made on it, and those counts add up to the number of steps. | reads.stet |
+| **Any input.** Every word that's within the limit and fits the part of the passage that's searched gets a lesson. | lesson.stet |
 | A search always ends without a panic, and KMP makes at most twice as many comparisons as the passage has characters. | search.stet |
+
+The proofs begin once what's typed has been split into characters, and stop before anything is worded or drawn. Only running a search and finding a position's verdict are proved not to panic. The other claims are about calls that return.
 
 ## What's only tested
 
-- That the tables and the order of the comparisons are the textbook's. They're compared with separate textbook versions, on generated words and passages.
-- Everything that's drawn or said, including that the table on screen is the one in the record. Page tests read back the tables, counts, sentences, shading and chart, and measure that the drawings line up.
-- The colors of the letters, the matches found so far, and the totals of positions tried and skipped.
-- Splitting what's typed into characters, the limits, the order of the steps, and the controls.
+- That the page shows those values. The tests have separate textbook searches (rules/textbook.tests), and work out from them what the page ought to show (model.tests).
+  - The lanes' tables, counts, arcs, dots, marks and sentences are read back at every step of six short lessons. They're also read in the middle and at the end of each search, on every example and on a passage of over 1,300 characters with a word of 24.
+  - On those examples and that passage, so are the match positions, shading, scoreboard and chart. The sentence for each of their comparisons and positions is compared too, without a page.
+  - Two long words' tables are read back entry by entry, with their staircases and explanations.
+  - Chromium measures that the drawings line up, even at the longest shift.
+- That the order of the comparisons and of a table's entries is the textbook's, on generated words and passages.
+- Which letters are marked as the same or as kept, which one a lane marks as different, and the totals of positions tried and skipped and of characters never read.
+- Splitting what's typed into characters, ignoring case, the limits, and that each control makes the move that it names.
+
+It's checked at run time that the views ask only for steps and slides that exist. No test sees the colors themselves: they read each element's class, so look at the page after changing a style sheet.
 
 ## Other things that you may notice
 
