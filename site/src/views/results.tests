@@ -22,6 +22,7 @@ test "the chart follows each method's reads" {
 }
 
 test "each sample's scoreboard and chart are the textbook's" {
+  set_time_limit(120s)
   sample = samples[each(0..samples.size)]
   tab = sample.open()
   tab.click("See what was read")

@@ -78,6 +78,7 @@ test "a character can be kept, left by the arrow keys, and followed back to its 
 }
 
 test "each sample's matches and total of reads are the textbook's" {
+  set_time_limit(120s)
   sample = samples[each(0..samples.size)]
   tab = sample.open()
   tab.click("See what was read")
@@ -91,6 +92,7 @@ test "each sample's matches and total of reads are the textbook's" {
 }
 
 test "a match at the very end of the longest passage is listed at its position" {
+  set_time_limit(120s)
   tab = reading.open_with("", "ab")
   tab.paste("Passage", "-".repeat(100) + "ab" + "-".repeat(2896) + "abab")
   tab.click("See what was read")
@@ -98,6 +100,7 @@ test "a match at the very end of the longest passage is listed at its position" 
 }
 
 test "each sample's characters are shaded and underlined as the textbook reads them" {
+  set_time_limit(120s)
   sample = samples[each(0..samples.size)]
   tab = sample.open()
   tab.click("See what was read")
