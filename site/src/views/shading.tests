@@ -154,3 +154,10 @@ test "far into a passage, pointing tells the textbook's story and lights the cha
   expect shown(tab, :kmp, ".narration")
     == "“z” at 1319 completes a match at 1296. With 24 matched, slide 24."
 }
+
+test "a word is found even if it was pasted with a soft hyphen inside" {
+  tab = reading.open_with("", "banana")
+  tab.paste("Passage", "a ba\u{ad}nana")
+  tab.click("See what was read")
+  expect tab.texts(css(".shading .found")) == List.filled(3, "1 match, at 2")
+}
