@@ -37,7 +37,7 @@ Each search is run once and recorded, and the page replays that record. These ar
 | **Counts.** A method's count goes up by one at each step, which shows its next comparison, until it has none left. Its score is the number of all its steps. | replay.stet, summary.stet |
 | A lesson has a frame for every entry and every comparison of every method. Stepping goes through them one at a time and misses none, and a step back undoes a step. | lesson.stet |
 | Each character's count of reads is the number of comparisons made on it, and those counts add up to the number of steps. | reads.stet |
-| **Any input.** Every word that's within the limit and fits the part of the passage that's searched gets a lesson. | lesson.stet |
+| **Any input.** Every word that's within the limit and fits the part of the passage that's searched gets a lesson, which is marked as cut short exactly if some of the passage isn't searched. | lesson.stet |
 | A search always ends without a panic, and KMP makes at most twice as many comparisons as the passage has characters. | search.stet |
 
 The proofs begin once what's typed has been split into characters, and stop before anything is worded or drawn. Only running a search and finding a position's verdict are proved not to panic. The other claims are about calls that return.
@@ -57,7 +57,7 @@ It's checked at run time that the views ask only for steps and slides that exist
 
 ## Other things that you may notice
 
-- Positions count from 0. A character is what a reader would call one, so an accented letter or an emoji counts once. Each line break or tab is a space, and spaces in the word count, even at its ends.
+- Positions count from 0. A character is what a reader would call one, so an accented letter or an emoji counts once, and a soft hyphen, a zero-width space or a direction mark doesn't count at all. Each line break or tab is a space, and spaces in the word count, even at its ends.
 - Case matters unless you tick Ignore case. The letters are then drawn in the lower case in which they're compared.
 - A word can have up to 24 characters, and can't be longer than the passage. Only the first 3,000 characters of a passage are searched, and the page says so.
 - An entry is worked out from its definition, as its staircase shows, and not by the textbook's linear-time method. Building the tables doesn't count toward the comparisons.

@@ -1,6 +1,5 @@
 // A lesson is the three searches for one word in one passage, laid out as a row of frames. Each
 // frame adds one entry to the tables, or one comparison to each search that hasn't finished.
-import unicode
 import ./letters { Letter }
 import ./search { Search }
 import ./tables { Method }
@@ -26,19 +25,26 @@ pub type Lesson {
   claim every search in @searches { search.matches == @searches[0].matches }
 
 pub fn Lesson.new(passage: Str, typed_word: Str, ignores_case: Bool = false) -> Lesson {
-  spec passage_letters = letters_of(passage, max_passage, ignores_case)
-  spec word_letters = letters_of(typed_word, max_word + 1, ignores_case)
+  // One letter past each limit is enough to tell that it was passed.
+  spec passage_letters = letters.split(passage, ignores_case: ignores_case, limit: max_passage + 1)
+  spec word_letters = letters.split(typed_word, ignores_case: ignores_case, limit: max_word + 1)
 
   // Every word that fits gets a lesson, and it's a lesson about what was typed.
   claim succeeds == (1 <= word_letters.size <= min(max_word, passage_letters.size))
+  claim if succeeds { result.word == word_letters }
   claim if succeeds {
-    result.text == passage_letters and result.word == word_letters
+    result.text == passage_letters[..min(passage_letters.size, max_passage)]
   }
 
-  kept = unicode.first_graphemes(passage, max_passage)
-  text = letters.split(kept, ignores_case: ignores_case)
-  word =
-    letters.split(unicode.first_graphemes(typed_word, max_word + 1), ignores_case: ignores_case)
+  // It says so whenever some of the passage isn't searched.
+  claim if succeeds {
+    result.is_cut_short == (result.text.size < passage_letters.size)
+  }
+
+  var text = letters.split(passage, ignores_case: ignores_case, limit: max_passage + 1)
+  is_cut_short = text.size > max_passage
+  text.truncate(max_passage)
+  word = letters.split(typed_word, ignores_case: ignores_case, limit: max_word + 1)
   if text.is_empty() { fail Problem.no_passage }
   if word.is_empty() { fail Problem.no_word }
   if word.size > max_word { fail Problem.word_too_long }
@@ -49,11 +55,7 @@ pub fn Lesson.new(passage: Str, typed_word: Str, ignores_case: Bool = false) -> 
     Search(:kmp, text, word),
     Search(:horspool, text, word),
   ]
-  Lesson { text, word, is_cut_short: kept.size < passage.size, searches }
-}
-
-spec fn letters_of(typed: Str, limit: Size, ignores_case: Bool) -> [Letter] {
-  letters.split(unicode.first_graphemes(typed, limit), ignores_case: ignores_case)
+  Lesson { text, word, is_cut_short, searches }
 }
 
 pub fn Lesson.most_entries(self) -> Int {

@@ -9,15 +9,21 @@ pub type Letter = Text
 pub type Mark = unknown | same | remembered | differs
 
 // A line break or a tab becomes a space, so that a phrase is found even where a line wraps.
-pub fn split(typed: Str, ignores_case: Bool = false) -> List<Letter> {
+pub fn split(typed: Str, ignores_case: Bool = false, limit: Size? = none) -> List<Letter> {
   var letters = List<Letter>()
-  for grapheme in unicode.graphemes(typed) { letters.push(normalize(grapheme, ignores_case)) }
+  for grapheme in unicode.graphemes(typed) {
+    if limit == letters.size { break }
+    if normalize(grapheme, ignores_case) is some(letter) { letters.push(letter) }
+  }
 
   letters
 }
 
-fn normalize(grapheme: Str, ignores_case: Bool) -> Letter {
-  if unicode.trim(grapheme).is_empty() { return " " }
+// What a reader can't see, such as a soft hyphen or a direction mark, isn't a letter.
+fn normalize(grapheme: Str, ignores_case: Bool) -> Letter? {
+  visible = unicode.trim_where(grapheme, unicode.is_default_ignorable)
+  if visible.is_empty() { return none }
+  if unicode.trim(visible).is_empty() { return " " }
   composed = unicode.nfc(grapheme)
   if ignores_case { unicode.nfc(unicode.fold_simple(composed)) } else { composed }
 }
