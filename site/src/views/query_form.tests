@@ -1,4 +1,5 @@
-import test_tabs { css }
+import random
+import test_tabs { BrowserTab, css, open_tab }
 import ../reading { open_with }
 
 with test_tabs
@@ -10,4 +11,38 @@ test "a pasted passage comes back, with its word, after a look at an example" {
   tab.click(css(".examples button:last-child"))
   expect tab.value("Passage") == "My own passage"
   expect tab.value("Word to find") == "OWN" and tab.is_checked("Ignore case")
+}
+
+type Move = write_passage | write_word | pick | reload
+
+fn choices(tab: BrowserTab) -> Int { tab.count(css(".query button")) }
+
+fn pick(tab: BrowserTab, index: Int) { tab.click(css(".query button:nth-of-type({index + 1})")) }
+
+test "every passage can be had again, unless its writer has written over it" {
+  set_time_limit(120s)
+  var chance = random.new(each(1, 2, 3, 4))
+  tab = open_tab("/")
+  var written = List<Text>()
+  for i in 0..24 {
+    match Move.all[chance.below(Move.all.size)] {
+      :write_passage => {
+        replaced = tab.value("Passage")
+        written.retain(passage => passage != replaced)
+        tab.type("Passage", "{i}")
+        written.push("{i}")
+      }
+      :write_word => tab.type("Word to find", "w{i}")
+      :pick => pick(tab, chance.below(choices(tab)))
+      :reload => tab.reload()
+    }
+  }
+
+  var offered: List<Text> = [tab.value("Passage")]
+  for index in examples.all.size..choices(tab) {
+    pick(tab, index)
+    offered.push(tab.value("Passage"))
+  }
+
+  expect written.filter(passage => not offered.has(passage)) == []
 }
