@@ -39,6 +39,7 @@ Each search is run once and recorded, and the page replays that record. These ar
 | Each character's count of reads is the number of comparisons made on it, and those counts add up to the number of steps. | reads.stet |
 | **Any input.** Every word that's within the limit and fits the part of the passage that's searched gets a lesson, which is marked as cut short exactly if some of the passage isn't searched. | lesson.stet |
 | A search always ends without a panic, and KMP makes at most twice as many comparisons as the passage has characters. | search.stet |
+| **Your passage.** Setting one aside keeps it, and all those that were set aside before. That the buttons do so, and that it's saved, is only tested. | queries.stet |
 
 The proofs begin once what's typed has been split into characters, and stop before anything is worded or drawn. Only running a search and finding a position's verdict are proved not to panic. The other claims are about calls that return.
 
@@ -64,6 +65,7 @@ It's checked at run time that the views ask only for steps and slides that exist
 - A read is a comparison. Horspool's look in its table is free, since it has already compared that character.
 - Every method stops once the word no longer fits, so even KMP may leave the last few characters unread.
 - Playing waits while you point at a skip. Changing the passage or the word starts the lesson over. A reload keeps both, and starts over too.
+- Picking an example sets your own passage aside, with its word, under a button beside the examples. Those last until the tab is closed. A word that you tried on an example's passage isn't kept.
 
 ## The code
 

@@ -1,6 +1,7 @@
 import ../examples
 import ../rules/lesson { Problem, max_passage, max_word }
-import ../setup { Query }
+import ../rules/queries { Query }
+import ../setup
 
 pub view QueryForm() {
   <section class="query" aria-label="What to search">
@@ -52,9 +53,19 @@ view Examples() {
       <button
         class="small"
         aria-pressed={setup.query == Query.of(example)}
-        on.click={setup.ask(Query.of(example))}
+        on.click={setup.switch_to(Query.of(example))}
       >
         {example.name}
+      </button>
+    }
+    for i, own in setup.aside key i {
+      is_current = setup.query.passage == own.passage
+      <button
+        class="small"
+        aria-pressed={is_current}
+        on.click={if not is_current { setup.switch_to(own) }}
+      >
+        if i == 0 { "Your passage" } else { "Your passage {i + 1}" }
       </button>
     }
   </div>

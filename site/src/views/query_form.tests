@@ -8,9 +8,36 @@ test "a pasted passage comes back, with its word, after a look at an example" {
   tab = open_with("My own passage", "OWN")
   tab.click("Ignore case")
   tab.click("DNA")
-  tab.click(css(".examples button:last-child"))
+  tab.click("Your passage")
   expect tab.value("Passage") == "My own passage"
   expect tab.value("Word to find") == "OWN" and tab.is_checked("Ignore case")
+}
+
+test "each passage of your own gets one button, which remembers its latest word" {
+  tab = open_with("first", "f")
+  tab.click("DNA")
+  tab.type("Word to find", "GC")
+  tab.click("Your passage")
+  tab.type("Word to find", "st")
+  tab.click("Your passage")
+  tab.click("DNA")
+  tab.type("Passage", "")
+  tab.click("DNA")
+  tab.type("Passage", "second")
+  tab.click("Your passage")
+  expect tab.value("Passage") == "first" and tab.value("Word to find") == "st"
+  expect tab.texts(css(".examples button"))[examples.all.size..]
+    == ["Your passage", "Your passage 2"]
+  expect tab.texts(css(".examples [aria-pressed=true]")) == ["Your passage"]
+}
+
+test "a passage comes back even when the browser's storage is full" {
+  tab = open_with("My own passage", "own")
+  tab.set_storage_full(true)
+  tab.click("DNA")
+  tab.click("Overlaps")
+  tab.click("Your passage")
+  expect tab.value("Passage") == "My own passage"
 }
 
 type Move = write_passage | write_word | pick | reload
