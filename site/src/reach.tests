@@ -1,0 +1,31 @@
+// A passage can be taller than the window. These check in Chromium that what someone points at can
+// still be seen and reached.
+import test_tabs { BrowserTab, css, wait }
+import ./model { Sample }
+import ./rules/tables { Method }
+
+with test_tabs
+
+const tall = Sample { passage: "the quick brown fox ".repeat(75), word: "fox" }
+
+fn open_tall_results(width: Int, height: Int) -> BrowserTab {
+  tab = tall.open()
+  tab.resize(width, height)
+  tab.click("See what was read")
+  tab
+}
+
+fn character(method: Method, position: Int) -> Text {
+  css(".method-{method.name} .passage span:nth-of-type({position + 1})")
+}
+
+test "a pointer that rests at a character's corner gets a story that stays still" {
+  set_time_limit(120s)
+  tab = open_tall_results(1366, 650)
+  tab.click(character(:plain, 130))
+  (page, box) = (tab.bounding_box(css("main")), tab.bounding_box(character(:plain, 251)))
+  tab.point_at(css("main"), box.x + 7.8 - page.x, box.y - 0.94 - page.y)
+  story = tab.texts(css(".caption span"))
+  wait(1s)
+  expect story.size == 1 and tab.texts(css(".caption span")) == story
+}
