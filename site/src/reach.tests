@@ -29,3 +29,25 @@ test "a pointer that rests at a character's corner gets a story that stays still
   wait(1s)
   expect story.size == 1 and tab.texts(css(".caption span")) == story
 }
+
+type Upheaval = scroll | resize | redraw
+
+test "whatever moves under a resting pointer, the keyboard keeps its place" {
+  set_time_limit(120s)
+  tab = open_tall_results(1366, 650)
+  for upheaval in Upheaval.all {
+    tab.click(character(:plain, 130))
+    tab.press("right")
+    before = tab.bounding_box(character(:plain, 130))
+    match upheaval {
+      :scroll => tab.press("pagedown")
+      :resize => tab.resize(1200, 650)
+      :redraw => for key in ["s", "e"] { tab.press(key) }
+    }
+
+    wait(1s)
+    expect upheaval == :redraw or tab.bounding_box(character(:plain, 130)) != before
+    expect tab.texts(css(".caption span")).map(story => story.cut_text(" was ").0)
+      == if upheaval == :redraw { [] } else { ["“r” at 131"] }
+  }
+}
