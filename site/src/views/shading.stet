@@ -43,6 +43,8 @@ pub view Shading(search: Search) {
   </section>
 }
 
+// Only a move points at a character, since a browser also reports an entry whenever the page shifts
+// under a pointer that's at rest.
 view ShadedPassage(search: Search, counts: List<Int>) {
   live pointed = player.position_pointed_in(search.method)
   live witness = player.skip_pointed_in(search)?.witness
@@ -72,7 +74,7 @@ view ShadedPassage(search: Search, counts: List<Int>) {
         class.matched={replay.is_in_match(search, position)}
         class.pointed={@pointed == position}
         class.witness={@witness == position}
-        on.pointerenter={player.hover(spot(position))}
+        on.pointermove={player.hover(spot(position))}
         on.click={player.pin(spot(position))}
       >
         {letter}
