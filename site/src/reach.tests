@@ -2,6 +2,7 @@
 // still be seen and reached.
 import test_tabs { BrowserTab, css, wait }
 import ./model { Sample }
+import ./reading { progress }
 import ./rules/tables { Method }
 
 with test_tabs
@@ -50,4 +51,30 @@ test "whatever moves under a resting pointer, the keyboard keeps its place" {
     expect tab.texts(css(".caption span")).map(story => story.cut_text(" was ").0)
       == if upheaval == :redraw { [] } else { ["“r” at 131"] }
   }
+}
+
+fn center(tab: BrowserTab, target: Str) -> (F64, F64) {
+  box = tab.bounding_box(target)
+  (box.x + box.width / 2.0, box.y + box.height / 2.0)
+}
+
+// A hand passes over what lies between two points, where `click` would jump.
+fn glide_and_click(tab: BrowserTab, from: (F64, F64), to: (F64, F64)) {
+  page = tab.bounding_box(css("main"))
+  for step in 1..=6 {
+    part = F64(step) / 6.0
+    (x, y) = (from.0 + (to.0 - from.0) * part, from.1 + (to.1 - from.1) * part)
+    tab.point_at(css("main"), x - page.x, y - page.y)
+  }
+
+  tab.pointer_down()
+  tab.pointer_up()
+}
+
+test "a mouse can cross the passage to See that step" {
+  set_time_limit(120s)
+  tab = open_tall_results(1366, 650)
+  tab.click(character(:kmp, 49))
+  glide_and_click(tab, center(tab, css(".pointed")), center(tab, "See that step"))
+  expect progress(tab) == "Step 50 of 1,648"
 }
