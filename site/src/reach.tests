@@ -9,6 +9,9 @@ with test_tabs
 
 const tall = Sample { passage: "the quick brown fox ".repeat(75), word: "fox" }
 
+// The panels are side by side in the first, and one above another in the rest.
+const windows = [(1366, 650), (700, 540), (390, 740)]
+
 fn open_tall_results(width: Int, height: Int) -> BrowserTab {
   tab = tall.open()
   tab.resize(width, height)
@@ -77,4 +80,18 @@ test "a mouse can cross the passage to See that step" {
   tab.click(character(:kmp, 49))
   glide_and_click(tab, center(tab, css(".pointed")), center(tab, "See that step"))
   expect progress(tab) == "Step 50 of 1,648"
+}
+
+test "in any window, a mouse can follow each method's character to the step that settled it" {
+  set_time_limit(120s)
+  (width, height) = windows[each(0..windows.size)]
+  tab = open_tall_results(width, height)
+  for run in tall.runs() {
+    position = 130 + 300 * Int(run.method)
+    tab.click(character(run.method, position))
+    glide_and_click(tab, center(tab, css(".pointed")), center(tab, "See that step"))
+    step = run.comparisons.count(made => made.start <= position)
+    expect progress(tab) == "Step {step} of 1,648"
+    tab.click("See what was read")
+  }
 }
