@@ -55,6 +55,8 @@ pub fn position_pointed_in(method: Method) -> Int? {
   if spot.method == method { spot.position } else { none }
 }
 
+pub fn has_pin_in(method: Method) -> Bool { @pinned?.method == method }
+
 pub fn skip_pointed_in(search: Search) -> Skip? {
   replay.skip_at(search, try position_pointed_in(search.method))
 }

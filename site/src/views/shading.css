@@ -41,7 +41,9 @@ p { margin: 0 }
 
 /* A story stays in view however long the passage is, and doesn't take the pointer from it. */
 .caption:has(span) { position: sticky; bottom: 0; pointer-events: none }
-.caption:has(button) { pointer-events: auto }
+
+/* After a click it does, so that the clicked character's link is there when the pointer arrives. */
+.caption.has-pin { pointer-events: auto }
 
 small { color: var(--faint); font-size: inherit }
 

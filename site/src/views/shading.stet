@@ -84,7 +84,7 @@ view ShadedPassage(search: Search, counts: List<Int>) {
 }
 
 view Caption(search: Search, counts: List<Int>) {
-  <p class="caption" aria-live="polite">
+  <p class="caption" class.has-pin={player.has_pin_in(search.method)} aria-live="polite">
     if player.position_pointed_in(search.method) is some(position) {
       <span>{narration.describe_position(search, position, counts[position])}</span>
       if player.is_pinned and verdict_at(search, position) is some(verdict) {
