@@ -95,3 +95,34 @@ test "in any window, a mouse can follow each method's character to the step that
     tab.click("See what was read")
   }
 }
+
+// Whether all of it is between the bar at the top of the window and `floor`.
+fn is_in_sight(tab: BrowserTab, selector: Str, floor: F64) -> Bool {
+  (bar, box) = (tab.bounding_box(css(".bar")), tab.bounding_box(css(selector)))
+  box.y > max(bar.y + bar.height, 0.0) - 1.0 and box.y + box.height < floor + 1.0
+}
+
+fn is_character_in_sight(tab: BrowserTab, height: Int) -> Bool {
+  caption = tab.bounding_box(css(".caption:has(span)"))
+  is_in_sight(tab, ".pointed", min(caption.y, F64(height)))
+}
+
+test "the page scrolls when the arrow keys pass the last line in sight" {
+  set_time_limit(120s)
+  tab = open_tall_results(1366, 650)
+  tab.click(character(:plain, 0))
+  floor = tab.bounding_box(css(".caption:has(span)")).y
+  in_sight =
+    tab.bounding_boxes(css(".method-plain .passage span")).count(box => box.y + box.height < floor)
+  glide_and_click(tab, center(tab, css(".pointed")), center(tab, character(:plain, in_sight - 1)))
+  tab.press("right")
+  expect is_character_in_sight(tab, 650)
+}
+
+test "on a phone, See that step shows the step" {
+  set_time_limit(120s)
+  tab = open_tall_results(390, 740)
+  tab.click(character(:plain, 1000))
+  tab.click("See that step")
+  expect is_in_sight(tab, ".lane.method-plain", 740.0)
+}
