@@ -126,3 +126,30 @@ test "on a phone, See that step shows the step" {
   tab.click("See that step")
   expect is_in_sight(tab, ".lane.method-plain", 740.0)
 }
+
+test "in any window, whatever the keyboard goes to is in sight, wherever the page was scrolled" {
+  set_time_limit(240s)
+  (width, height) = windows[each(0..windows.size)]
+  tab = open_tall_results(width, height)
+  tab.click(character(:kmp, 700))
+  for (away, arrow) in [("home", "right"), ("end", "left")] {
+    tab.press(away)
+    wait(1s)
+    tab.press(arrow)
+    expect is_character_in_sight(tab, height)
+  }
+
+  tab.press_in("See that step", "enter")
+  expect is_in_sight(tab, ".lane.method-kmp", F64(height))
+
+  // The skips come just before a lane's slider.
+  for away in ["home", "end"] {
+    tab.focus("Scroll Knuth–Morris–Pratt")
+    tab.press("shift+tab")
+    tab.press(away)
+    wait(1s)
+    tab.press("shift+tab")
+    expect is_in_sight(tab, ".narration mark", F64(height))
+    expect is_in_sight(tab, ".phantom .compared", F64(height))
+  }
+}
