@@ -1,4 +1,4 @@
-.lane { padding-block: 0.55rem 0.4rem }
+.lane { padding-block: 0.55rem 0.4rem; scroll-margin-top: var(--clear-of-bar) }
 .top { display: flex; flex-wrap: wrap; gap: 0.2rem 1rem; align-items: start }
 .story { flex: 1 1 32rem; min-width: 0 }
 header { display: flex; flex-wrap: wrap; gap: 0.2rem 0.45rem; align-items: center; min-height: 1.8rem }

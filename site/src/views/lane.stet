@@ -4,11 +4,14 @@ import ../player
 import ../rules/camera
 import ../rules/replay { Snapshot }
 import ../rules/search { Search }
+import ../rules/tables { Method }
 import ../words/methods
 import ../words/narration
 import ./overview { Overview }
 import ./skip_table { SkipTable }
 import ./tape { Tape }
+
+pub fn bring_into_view(method: Method) { Window.scroll_into_view("lane-{method.name}") }
 
 pub view Lane(search: Search, steps: Int, columns: Int) {
   var panned_to: Int? = none
@@ -24,7 +27,7 @@ pub view Lane(search: Search, steps: Int, columns: Int) {
     @panned_to = none
   }
 
-  <section class="panel lane method-{search.method.name}" aria-label={methods.title(search.method)}>
+  <section id="lane-{search.method.name}" class="panel lane method-{search.method.name}" aria-label={methods.title(search.method)}>
     <div class="top">
       <div class="story">
         <Heading search={search} now={@now}/>

@@ -25,7 +25,7 @@ p { margin: 0 }
 
 .matched { border-bottom: 3px solid var(--same) }
 .pointed, .witness { position: relative; border-radius: 2px }
-.pointed { outline: 2px dashed var(--ink) }
+.pointed { outline: 2px dashed var(--ink); scroll-margin-block: var(--clear-of-bar) 8rem }
 .witness { background: var(--witness); color: var(--on-witness); font-weight: 700; box-shadow: 0 0 0 2px var(--ink) }
 
 .found { max-height: 3lh; overflow: auto; color: var(--same); font-size: 0.9rem; font-weight: 600 }

@@ -6,6 +6,7 @@ import ../rules/search { Search }
 import ../rules/verdicts { verdict_at }
 import ../words/methods
 import ../words/narration
+import ./lane
 
 // Every method and every passage has the same scale, so that their shades can be compared.
 table Shade | label: Str {
@@ -55,6 +56,7 @@ view ShadedPassage(search: Search, counts: List<Int>) {
     event.stop_propagation()
     position = @pointed.map(from => from + distance) else 0
     player.pin(spot(position.clamp(0, search.text.size - 1)))
+    Window.scroll_into_view("pointed")
   }
 
   <div
@@ -70,6 +72,7 @@ view ShadedPassage(search: Search, counts: List<Int>) {
     for position, letter in search.text key position {
       <span
         role="presentation"
+        id={if @pointed == position { "pointed" } else { none }}
         class="shade-{shade_of(counts[position]).name}"
         class.matched={replay.is_in_match(search, position)}
         class.pointed={@pointed == position}
@@ -89,7 +92,10 @@ view Caption(search: Search, counts: List<Int>) {
       <span>{narration.describe_position(search, position, counts[position])}</span>
       if player.is_pinned and verdict_at(search, position) is some(verdict) {
         " "
-        <button class="link" on.click={player.go_to(:searching(verdict.step + 1))}>
+        <button class="link" on.click={
+          player.go_to(:searching(verdict.step + 1))
+          lane.bring_into_view(search.method)
+        }>
           "See that step"
         </button>
       }

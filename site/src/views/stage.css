@@ -1,4 +1,4 @@
-.stage { outline: none }
+.stage { --clear-of-bar: 0.5rem; outline: none }
 
 .bar {
   display: flex;
@@ -16,6 +16,9 @@
 
 @media (min-height: 520px) {
   .bar { position: sticky; top: 0; z-index: 5 }
+
+  /* What's scrolled into view has to clear the bar, which takes three rows on a phone. */
+  .stage { --clear-of-bar: 9rem }
 }
 
 @media (min-width: 641px) {

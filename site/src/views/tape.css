@@ -55,6 +55,9 @@
 
 .column button { position: absolute; inset: 0.8rem 0 0; width: 100%; min-width: 0; height: auto; padding: 0; background: none; cursor: help }
 
+/* When the focus scrolls to a skip, it brings the sentence above and the phantom below. */
+.column button { scroll-margin-block: calc(var(--clear-of-bar) + 13rem) 3rem }
+
 .reel .mark-same { background: var(--same-wash); color: var(--same) }
 .reel .mark-remembered, .swatch { background: none; color: var(--same); box-shadow: inset 0 0 0 1.5px var(--same) }
 .reel .compared { color: var(--sheet); font-weight: 700 }
