@@ -48,3 +48,14 @@ test "the longest arc spans its whole jump, and a skip's clash is under its char
   expect is_near(arc.x + arc.width, middle(tab, ".method-horspool .column:nth-child(25)"))
   expect is_near(middle(tab, ".phantom .compared"), middle(tab, ".witness .tile"))
 }
+
+test "in a narrow window, a pointer on a skip's dot keeps its explanation" {
+  set_time_limit(120s)
+  tab = open_at_step("-".repeat(30), "word", 1)
+  tab.resize(260, 2400)
+  wait(1s)
+  (page, dot) = (tab.bounding_box(css("main")), tab.bounding_boxes(css(".column .dot-skipped"))[0])
+  tab.point_at(css("main"), dot.x + 5.0 - page.x, dot.y + 5.0 - page.y)
+  wait(1s)
+  expect tab.texts(css(".witness .index")) == ["3"]
+}
