@@ -59,3 +59,19 @@ test "in a narrow window, a pointer on a skip's dot keeps its explanation" {
   wait(1s)
   expect tab.texts(css(".witness .index")) == ["3"]
 }
+
+test "at any width, the tapes stay still while a skip is explained" {
+  set_time_limit(120s)
+  word = "abcdefghijklmnopqrstuvwx"
+  tab = open_at_step(word + word, word, 24)
+  for width in [260, 300, 360, 641, 900, 1201, 1240, 1280, 1320] {
+    tab.resize(width, 3000)
+    tab.focus("Step")
+    before = tab.bounding_boxes(css(".tape"))
+    for method in ["kmp", "horspool"] {
+      tab.focus(css(".method-{method} [aria-label='Why was position 12 skipped?']"))
+      expect tab.count(css(".phantom")) == 1
+      expect tab.bounding_boxes(css(".tape")) == before
+    }
+  }
+}
