@@ -72,6 +72,11 @@ test "at any width, the tapes stay still while a skip is explained" {
       tab.focus(css(".method-{method} [aria-label='Why was position 12 skipped?']"))
       expect tab.count(css(".phantom")) == 1
       expect tab.bounding_boxes(css(".tape")) == before
+
+      // Nor does the sentence run into the table.
+      sentence = tab.bounding_box(css(".narration mark"))
+      table = tab.bounding_box(css(".method-{method} .skip-table"))
+      expect sentence.x + sentence.width <= table.x or sentence.y + sentence.height <= table.y
     }
   }
 }

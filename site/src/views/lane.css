@@ -17,17 +17,22 @@ header h2 { margin-right: 0.4rem }
 .matches { background: var(--tile); color: var(--faint) }
 .some { background: var(--same-wash); color: var(--same) }
 
-/* The tape mustn't move from under the pointer when a longer sentence appears. */
-.narration { min-height: 1lh; margin: 0.3rem 0 0; font-size: 0.95rem }
+/* The tape mustn't move from under the pointer when a longer sentence appears. Beside a wide
+   table, a second line runs over into the space above the arcs. */
+.narration { height: 1lh; margin: 0.3rem 0 0; font-size: 0.95rem }
 
 mark { padding: 0.1em 0.3em; margin-left: -0.3em; border-radius: 4px; background: color-mix(in srgb, var(--witness) 30%, var(--sheet)); color: inherit }
 
 @media (max-width: 1200px) {
-  .narration { min-height: 2lh }
+  .narration { height: 2lh }
 }
 
 @media (max-width: 640px) {
   .top { margin-bottom: 0.4rem }
   header h2 { flex-basis: 100% }
   .narration { font-size: 0.82rem }
+}
+
+@media (max-width: 22rem) {
+  .narration { height: 3lh }
 }
