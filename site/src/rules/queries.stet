@@ -11,8 +11,8 @@ pub fn Query.of(example: Example) -> Query {
 
 // Each passage keeps its place in the list, with the word that was last looked for in it.
 pub fn set_aside(edit kept: List<Query>, query: Query, offered: [Example]) {
-  spec is_theirs =
-    query.passage != "" and every example in offered { example.passage != query.passage }
+  spec is_theirs = query.passage != ""
+    and every example in offered { example.passage != query.passage }
 
   // No passage of theirs is lost, whether it's this one or one from before.
   claim if is_theirs { kept.has(query) } else { kept == old kept }

@@ -27,7 +27,11 @@ pub view Lane(search: Search, steps: Int, columns: Int) {
     @panned_to = none
   }
 
-  <section id="lane-{search.method.name}" class="panel lane method-{search.method.name}" aria-label={methods.title(search.method)}>
+  <section
+    id="lane-{search.method.name}"
+    class="panel lane method-{search.method.name}"
+    aria-label={methods.title(search.method)}
+  >
     <div class="top">
       <div class="story">
         <Heading search={search} now={@now}/>

@@ -92,10 +92,13 @@ view Caption(search: Search, counts: List<Int>) {
       <span>{narration.describe_position(search, position, counts[position])}</span>
       if player.is_pinned and verdict_at(search, position) is some(verdict) {
         " "
-        <button class="link" on.click={
-          player.go_to(:searching(verdict.step + 1))
-          lane.bring_into_view(search.method)
-        }>
+        <button
+          class="link"
+          on.click={
+            player.go_to(:searching(verdict.step + 1))
+            lane.bring_into_view(search.method)
+          }
+        >
           "See that step"
         </button>
       }
