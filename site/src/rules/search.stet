@@ -4,7 +4,7 @@ import ./letters { Letter }
 import ./occurrences
 import ./reads { has_read_agreed, has_read_clashes, has_read_match }
 import ./steps {
-  Place, Step, advance, compare, completed_by, is_honest, is_justified, jump_is_safe,
+  Place, Step, advance, compare, completed_by, is_honest, is_in_order, is_justified, jump_is_safe,
   skips_no_match, start_after,
 }
 import ./tables { Entry, Method, is_table_for }
@@ -29,6 +29,8 @@ pub type Search {
   // It begins at the first position, and goes on until the word no longer fits.
   claim if @steps.first() is some(first) { first.start == 0 } else { @word.size > @text.size }
   claim if @steps.last() is some(last) { start_after(last, @table) + @word.size > @text.size }
+  // Each comparison is the one that the textbook makes next.
+  claim every i, step in @steps { is_in_order(step, @steps.get(i - 1), @method, @word, @table) }
   // A jump relies only on letters that had been read by then.
   claim every i in 0..@steps.size { has_read_clashes(@steps, i, @table) }
   // Each match is completed by one step, and all its letters had been compared by then.
@@ -65,6 +67,12 @@ pub fn Search.new(method: Method, text: [Letter], word: [Letter]) -> Search {
     invariant matches == completed_by(made)
     invariant has_read_agreed(made, place, method, word)
     invariant matches == occurrences.before(text, word, place.start)
+
+    // The comparisons so far were in order, and so is the next.
+    invariant every i, step in made { is_in_order(step, made.get(i - 1), method, word, table) }
+    invariant if place.start + word.size <= text.size {
+      is_in_order(compare(method, text, word, table, place), made.last(), method, word, table)
+    }
 
     step = compare(method, text, word, table, place)
     if step.entry is some(index) {

@@ -76,6 +76,30 @@ pub spec fn start_after(step: Step, table: [Entry]) -> Int {
   if step.entry is some(index) { step.start + table[index].shift } else { step.start }
 }
 
+// Each method compares in the textbook's order, and gives up a position at its first mismatch. The
+// other claims would allow a search that wasted comparisons, or made them in any order.
+pub spec fn is_in_order(
+  step: Step,
+  previous: Step?,
+  method: Method,
+  word: [Letter],
+  table: [Entry],
+) -> Bool {
+  (first, last, stride) = if method == :horspool {
+    (word.size - 1, 0, -1)
+  } else {
+    (0, word.size - 1, 1)
+  }
+
+  if (step.entry is none) != (step.is_equal and step.offset != last) { return false }
+  before = previous else return step.offset == first
+  index = before.entry else return step.offset == before.offset + stride
+  match table[index].clue {
+    :matched(count) => step.offset == max(count - table[index].shift, 0)
+    else => step.offset == first
+  }
+}
+
 // Whether the word ever stands at this position.
 pub spec fn is_tried(made: [Step], start: Int) -> Bool {
   any step in made { step.start == start }
