@@ -34,9 +34,10 @@ Each search is run once and recorded, and the page replays that record. These ar
 | A lane's jumps are exactly those that its steps so far have made, each with its entry's shift. | replay.stet |
 | **Skips.** The skipped positions are exactly those where the word fits and never stood. Each has a character to blame, which differs from the one that the word would need, and which the search had read before it jumped. | verdicts.stet, replay.stet |
 | A position becomes tried, matched or skipped at the step that moves the word off it or over it. The next skip is the first step to come that jumps over a position. | verdicts.stet, replay.stet |
-| **Counts.** A method's count goes up by one at each step, which shows its next comparison, until it has none left. Its score is the number of all its steps. | replay.stet, summary.stet |
+| **Counts.** A method's count goes up by one at each step, which shows its next comparison, until it has none left. A letter is marked as different exactly if that comparison failed on it. The method's score is the number of all its steps. | replay.stet, summary.stet |
 | Each comparison is the one that the textbook makes next: Horspool goes from the right and the others from the left, each gives up a position at its first mismatch, and KMP resumes after what it kept. | search.stet, steps.stet |
 | A lesson has a frame for every entry and every comparison of every method. Stepping goes through them one at a time and misses none, and a step back undoes a step. | lesson.stet |
+| The scoreboard's totals are the numbers of positions where the word stood, of positions that were skipped, and of characters that were never compared. | summary.stet |
 | Each character's count of reads is the number of comparisons made on it, and those counts add up to the number of steps. | reads.stet |
 | **Any input.** Every word that's within the limit and fits the part of the passage that's searched gets a lesson, which is marked as cut short exactly if some of the passage isn't searched. | lesson.stet |
 | A search always ends without a panic, and KMP makes at most twice as many comparisons as the passage has characters. | search.stet |
@@ -52,7 +53,7 @@ The proofs begin once what's typed has been split into characters, and stop befo
   - Two long words' tables are read back entry by entry, with their staircases and explanations.
   - Chromium measures that the drawings line up, even at the longest shift.
 - That a table's entries are in the textbook's order.
-- Which letters are marked as the same or as kept, which one a lane marks as different, and the totals of positions tried and skipped and of characters never read.
+- Which letters are marked as the same or as kept.
 - Splitting what's typed into characters, ignoring case, the limits, and that each control makes the move that it names.
 
 It's checked at run time that the views ask only for steps and slides that exist. No test sees the colors themselves: they read each element's class, so look at the page after changing a style sheet.

@@ -32,6 +32,12 @@ pub fn snapshot(search: Search, frames: Int) -> Snapshot {
 
 // How each letter of the word stands in the current attempt.
 pub fn marks(search: Search, now: Snapshot) -> List<Mark> {
+  // Only the letter that has just failed is marked as different.
+  claim result.size == search.word.size
+  claim every offset, mark in result {
+    (mark == :differs) == (offset == now.step.offset and not now.step.is_equal)
+  }
+
   step = now.step
   first = search.steps[search.steps.partition_point(earlier => earlier.start < step.start)]
   List.filled_by(search.word.size, offset => {

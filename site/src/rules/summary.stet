@@ -1,9 +1,10 @@
 // Sums up a finished search.
 import fields
-import ./reads
+import ./reads { was_read }
 import ./search { Search }
+import ./steps { is_tried }
 import ./tables { Method }
-import ./verdicts { verdict_at }
+import ./verdicts { is_skipped, verdict_at }
 
 // `tried` and `skipped` count the positions at which the word fits, and `unread` counts letters.
 pub data Score { method: Method, comparisons: Int, tried: Int, skipped: Int, unread: Int }
@@ -11,15 +12,29 @@ pub Score is fields.Fields
 
 pub fn score(search: Search) -> Score {
   claim result.method == search.method and result.comparisons == search.steps.size
+  spec positions = range_list(0, search.text.size)
+  claim result.skipped == positions.count(position => is_skipped(search, position))
+  claim result.unread
+    == positions.count(position => not was_read(search.steps, search.steps.size, position))
+  claim result.tried == positions.count(position => is_tried(search.steps, position))
 
-  fates = List.filled_by(search.text.size, position => verdict_at(search, position)?.fate)
-  Score {
-    method: search.method,
-    comparisons: search.steps.size,
-    tried: search.steps.count(step => step.entry is not none),
-    skipped: fates.count(fate => fate is some(:skipped(_))),
-    unread: reads.tally(search.steps, search.text.size).count(count => count == 0),
+  counts = reads.tally(search.steps, search.text.size)
+  var tried = 0, skipped = 0, unread = 0
+  for position, count in counts {
+    invariant skipped == range_list(0, position).count(at => is_skipped(search, at))
+    invariant tried == range_list(0, position).count(at => is_tried(search.steps, at))
+    invariant unread
+      == range_list(0, position).count(at => not was_read(search.steps, search.steps.size, at))
+
+    if count == 0 { unread += 1 }
+    match verdict_at(search, position)?.fate {
+      some(:skipped(_)) => skipped += 1
+      some(_) => tried += 1
+      none => {}
+    }
   }
+
+  Score { method: search.method, comparisons: search.steps.size, tried, skipped, unread }
 }
 
 // The line through every step's number and the position that it read. An attempt reads in a
