@@ -15,9 +15,12 @@ It's written in Stet, whose pages are experimental, and it has been tried only i
     stet prove          # proves the claims
     stet release        # writes the site to site/dist
 
-## An open question
+## Open questions
 
-Two tables go by KMP's name, and the brief doesn't choose. This page has the one from the prefix function, which depends only on how much matched. Knuth's stronger table also uses the mismatch, and sometimes jumps further.
+- **Which KMP table?** Two tables go by KMP's name, and the brief doesn't choose. This page has the one from the prefix function, which depends only on how much matched. Knuth's stronger table also uses the mismatch, and sometimes jumps further.
+- **Should look-alikes match?** They don't here: ’ isn't ', a typed ␣ isn't a space, and a letter with a joiner or an emoji's style selector after it differs from the bare one. Ignore case doesn't equate İ with i, or ß with ss. Folding those would find more, but would change more of the letters that are drawn.
+- **Should passages outlast the tab?** Closing it forgets them. They could be kept between visits, but the next person at that browser would see them.
+- **Are 24 and 3,000 characters enough?** The brief sets no limit on the word or the passage. Raising them means smaller tiles, and a slower last chapter.
 
 ## The rules, and what's proved
 
@@ -51,7 +54,8 @@ The proofs begin once what's typed has been split into characters, and stop befo
   - The lanes' tables, counts, arcs, dots, marks and sentences are read back at every step of six short lessons. They're also read in the middle and at the end of each search, on every example and on a passage of over 1,300 characters with a word of 24.
   - On those examples and that passage, so are the match positions, shading, scoreboard and chart. The sentence for each of their comparisons and positions is compared too, without a page.
   - Two long words' tables are read back entry by entry, with their staircases and explanations.
-  - Chromium measures that the drawings line up, even at the longest shift.
+  - Chromium measures that the drawings line up, even at the longest shift, and that explaining a skip moves no tape.
+  - In three sizes of window, with a passage that's taller than each, Chromium checks that a mouse can get to See that step, and that a character, lane or skip is in sight once the keyboard goes to it.
 - That a table's entries are in the textbook's order.
 - Which letters are marked as the same or as kept.
 - Splitting what's typed into characters, ignoring case, the limits, and that each control makes the move that it names.
