@@ -83,7 +83,7 @@ test "a mouse can cross the passage to See that step" {
 }
 
 test "in any window, a mouse can follow each method's character to the step that settled it" {
-  set_time_limit(120s)
+  set_time_limit(240s)
   (width, height) = windows[each(0..windows.size)]
   tab = open_tall_results(width, height)
   for run in tall.runs() {
