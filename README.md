@@ -15,12 +15,21 @@ It's written in Stet, whose pages are experimental, and it has been tried only i
     stet prove          # proves the claims
     stet release        # writes the site to site/dist
 
-## Open questions
+## Checking homework
 
-- **Which KMP table?** Two tables go by KMP's name, and the brief doesn't choose. This page has the one from the prefix function, which depends only on how much matched. Knuth's stronger table also uses the mismatch, and sometimes jumps further.
-- **Should look-alikes match?** They don't here: ’ isn't ', a typed ␣ isn't a space, and a letter with a joiner or an emoji's style selector after it differs from the bare one. Ignore case doesn't equate İ with i, or ß with ss. Folding those would find more, but would change more of the letters that are drawn.
-- **Should passages outlast the tab?** Closing it forgets them. They could be kept between visits, but the next person at that browser would see them.
-- **Are 24 and 3,000 characters enough?** The brief sets no limit on the word or the passage. Raising them means smaller tiles, and a slower last chapter.
+**KMP has two tables,** and all three chapters follow the one that's chosen under "KMP table".
+
+- With the prefix function, which is the default, a shift is the shortest slide that agrees with the matched characters.
+- With Knuth's, the slide also mustn't bring the letter that just failed under the failed character again. It may clear that character, and then keeps nothing. After a whole match, the two tables agree.
+- A slide or a skipped position blames the leftmost matched character that rules it out, and otherwise the failed character.
+- The table's last row is the book's: characters matched, minus shift. That's "π" for the prefix function, with a dash under 0, and "next" for Knuth's, where it can be −1. Each number appears when its entry is built.
+- Changing the choice starts the lesson over. It stays through typing, picking another passage and a reload. A tab that was saved before there was a choice gets the default.
+
+**Attempts,** in the last chapter, has a row for each position where a method's word stood, in order.
+
+- A row gives the position, the comparisons made there, the result, the table's entry and its shift. Characters that KMP kept aren't comparisons, "failed at" names a position in the passage, and the last row has a shift too.
+- Choosing a row goes to that attempt's first comparison, paused, with its lane in sight.
+- Copy attempts copies the five headings and every row, with tabs between cells, a line break after each line and no commas in numbers. The page says whether the browser allowed it.
 
 ## The rules, and what's proved
 
@@ -66,12 +75,14 @@ It's checked at run time that the views ask only for steps and slides that exist
 
 - Positions count from 0. A character is what a reader would call one, so an accented letter or an emoji counts once, and a soft hyphen, a zero-width space or a direction mark doesn't count at all. Each line break or tab is a space, and spaces in the word count, even at its ends.
 - Case matters unless you tick Ignore case. The letters are then drawn in the lower case in which they're compared.
+- Look-alikes don't match: ’ isn't ', a typed ␣ isn't a space, and a letter with a joiner or an emoji's style selector after it differs from the bare one. Ignore case doesn't equate İ with i, or ß with ss.
 - A word can have up to 24 characters, and can't be longer than the passage. Only the first 3,000 characters of a passage are searched, and the page says so.
 - An entry is worked out from its definition, as its staircase shows, and not by the textbook's linear-time method. Building the tables doesn't count toward the comparisons.
 - A read is a comparison. Horspool's look in its table is free, since it has already compared that character.
 - Every method stops once the word no longer fits, so even KMP may leave the last few characters unread.
 - Playing waits while you point at a skip. Changing the passage or the word starts the lesson over. A reload keeps both, and starts over too.
-- Picking an example sets your own passage aside, with its word, under a button beside the examples. Those last until the tab is closed. A word that you tried on an example's passage isn't kept.
+- Picking an example sets your own passage aside, with its word, under a button beside the examples. A word that you tried on an example's passage isn't kept.
+- Passages don't outlast the tab. Closing it forgets them, and the choice of table.
 
 ## The code
 
