@@ -2,7 +2,7 @@
 // frame adds one entry to the tables, or one comparison to each search that hasn't finished.
 import ./letters { Letter }
 import ./search { Search }
-import ./tables { Method }
+import ./tables { KmpTable, Method }
 
 // The word has to fit on the screen twice over, and the passage is drawn in full three times.
 pub const max_word = 24
@@ -24,7 +24,12 @@ pub type Lesson {
   // All three methods report exactly the same matches.
   claim every search in @searches { search.matches == @searches[0].matches }
 
-pub fn Lesson.new(passage: Str, typed_word: Str, ignores_case: Bool = false) -> Lesson {
+pub fn Lesson.new(
+  passage: Str,
+  typed_word: Str,
+  ignores_case: Bool = false,
+  kmp_table: KmpTable = :prefix_function,
+) -> Lesson {
   // One letter past each limit is enough to tell that it was passed.
   spec passage_letters = letters.split(passage, ignores_case: ignores_case, limit: max_passage + 1)
   spec word_letters = letters.split(typed_word, ignores_case: ignores_case, limit: max_word + 1)
@@ -34,6 +39,11 @@ pub fn Lesson.new(passage: Str, typed_word: Str, ignores_case: Bool = false) -> 
   claim if succeeds { result.word == word_letters }
   claim if succeeds {
     result.text == passage_letters[..min(passage_letters.size, max_passage)]
+  }
+
+  // It uses the table that was chosen.
+  claim if succeeds {
+    every search in result.searches { search.kmp_table == kmp_table }
   }
 
   // It says so whenever some of the passage isn't searched.
@@ -51,9 +61,9 @@ pub fn Lesson.new(passage: Str, typed_word: Str, ignores_case: Bool = false) -> 
   if word.size > text.size { fail Problem.word_outruns_passage }
 
   searches: List<Search> = [
-    Search(:plain, text, word),
-    Search(:kmp, text, word),
-    Search(:horspool, text, word),
+    Search(:plain, text, word, kmp_table: kmp_table),
+    Search(:kmp, text, word, kmp_table: kmp_table),
+    Search(:horspool, text, word, kmp_table: kmp_table),
   ]
   Lesson { text, word, is_cut_short, searches }
 }

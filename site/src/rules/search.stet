@@ -7,17 +7,18 @@ import ./steps {
   Place, Step, advance, compare, completed_by, is_honest, is_in_order, is_justified, jump_is_safe,
   skips_no_match, start_after,
 }
-import ./tables { Entry, Method, is_table_for }
+import ./tables { Entry, KmpTable, Method, is_table_for }
 
 pub type Search {
   pub readonly method: Method,
+  pub readonly kmp_table: KmpTable,
   pub readonly text: List<Letter>,
   pub readonly word: List<Letter>,
   pub readonly table: List<Entry>,
   pub readonly steps: List<Step>,
   pub readonly matches: List<Int>,
 }
-  claim is_table_for(@method, @word, @table)
+  claim is_table_for(@method, @kmp_table, @word, @table)
   claim every step in @steps { is_honest(step, @text, @word, @table) }
   // The matches are all the places where the word occurs, in order, even those that overlap.
   claim @matches == occurrences.before(@text, @word, @text.size)
@@ -37,14 +38,20 @@ pub type Search {
   claim @matches == completed_by(@steps)
   claim every i in 0..@steps.size { has_read_match(@steps, i, @word) }
 
-pub fn Search.new(method: Method, text: [Letter], word: [Letter]) -> Search {
+pub fn Search.new(
+  method: Method,
+  text: [Letter],
+  word: [Letter],
+  kmp_table: KmpTable = :prefix_function,
+) -> Search {
   require word.size > 0
   claim result.method == method and result.text == text and result.word == word
+  claim result.kmp_table == kmp_table
   claim if method == :kmp { result.steps.size <= 2 * text.size }
   claim never panics
   claim terminates
 
-  table = tables.build(method, word)
+  table = tables.build(method, kmp_table, word)
   var made = List<Step>(), matches = List<Int>()
   var place = Place { start: 0, agreed: 0 }
   while place.start + word.size <= text.size {
@@ -71,15 +78,21 @@ pub fn Search.new(method: Method, text: [Letter], word: [Letter]) -> Search {
     // The comparisons so far were in order, and so is the next.
     invariant every i, step in made { is_in_order(step, made.get(i - 1), method, word, table) }
     invariant if place.start + word.size <= text.size {
-      is_in_order(compare(method, text, word, table, place), made.last(), method, word, table)
+      is_in_order(
+        compare(method, kmp_table, text, word, table, place),
+        made.last(),
+        method,
+        word,
+        table,
+      )
     }
 
-    step = compare(method, text, word, table, place)
+    step = compare(method, kmp_table, text, word, table, place)
     if step.entry is some(index) {
       proof jump_is_safe(text, word, step.start, table[index])
     }
 
-    proof reads.after_step(made, step, place, method, text, word, table)
+    proof reads.after_step(made, step, place, method, kmp_table, text, word, table)
     made.push(step)
     if step.is_match() { matches.push(step.start) }
     place = advance(place, step, table)
@@ -90,7 +103,7 @@ pub fn Search.new(method: Method, text: [Letter], word: [Letter]) -> Search {
   }
 
   proof occurrences.none_between(text, word, place.start, text.size)
-  Search { method, text, word, table, steps: made, matches }
+  Search { method, kmp_table, text, word, table, steps: made, matches }
 }
 
 // The word never moves back, so no later step stands before the place where a jump lands.

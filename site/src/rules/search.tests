@@ -17,6 +17,7 @@ test "a word that doesn't fit is never compared" (method: Method) {
 
 test "each method makes just the comparisons that the textbook's does" (
   method: Method,
+  kmp_table: KmpTable,
   symbols: List<Symbol>,
   first: Symbol,
   rest: List<Symbol>,
@@ -27,10 +28,12 @@ test "each method makes just the comparisons that the textbook's does" (
   text = spell(symbols) + word[..word.size - 1] + word + word + spell(symbols)
   expected = match method {
     :plain => textbook.plain(text, word)
+    :kmp if kmp_table == :knuth => textbook.knuth(text, word)
     :kmp => textbook.kmp(text, word)
     :horspool => textbook.horspool(text, word)
   }
 
-  expect Search(method, text, word).steps.map(step => (step.position(), Int(step.offset)))
+  expect Search(method, text, word, kmp_table: kmp_table).steps
+      .map(step => (step.position(), Int(step.offset)))
     == expected
 }

@@ -5,7 +5,7 @@ import ./tables { Clue, Entry }
 pub fn is_known(clue: Clue, word_size: Int, offset: Int) -> Bool {
   match clue {
     :nothing => false
-    :matched(count) => offset < count
+    :matched(count) | :failed_after(count) => offset < count
     :ends_on(_) | :ends_on_other => offset == word_size - 1
   }
 }

@@ -2,7 +2,7 @@
 // in their tables.
 import ./letters { Letter }
 import ./occurrences { occurs_at, rules_out }
-import ./tables { Clue, Entry, Method, is_shortest_slide, is_table_for }
+import ./tables { Clue, Entry, KmpTable, Method, is_shortest_slide, is_table_for, kmp_clue }
 
 // The word stands at `start`, and its letter at `offset` is compared. If that ends the attempt,
 // `entry` is the index of the table's entry that says how far the word jumps.
@@ -56,6 +56,9 @@ pub spec fn is_true_at(clue: Clue, text: [Letter], word: [Letter], start: Int) -
     :matched(count) => count <= word.size
       and (every i in 0..count { text[start + i] == word[i] })
       and (count == word.size or text[start + count] != word[count])
+    :failed_after(count) => count < word.size
+      and (every i in 0..count { text[start + i] == word[i] })
+      and text[start + count] != word[count]
     :ends_on(letter) => text[start + word.size - 1] == letter
     :ends_on_other => every i in 0..word.size - 1 { text[start + word.size - 1] != word[i] }
   }
@@ -95,7 +98,7 @@ pub spec fn is_in_order(
   before = previous else return step.offset == first
   index = before.entry else return step.offset == before.offset + stride
   match table[index].clue {
-    :matched(count) => step.offset == max(count - table[index].shift, 0)
+    :matched(count) | :failed_after(count) => step.offset == max(count - table[index].shift, 0)
     else => step.offset == first
   }
 }
@@ -111,12 +114,14 @@ pub spec fn skips_no_match(step: Step, text: [Letter], word: [Letter], table: [E
 
 pub fn compare(
   method: Method,
+  kmp_table: KmpTable,
   text: [Letter],
   word: [Letter],
   table: [Entry],
   place: Place,
 ) -> Step {
-  proved require is_table_for(method, word, table) and is_justified(place, method, text, word)
+  proved require is_table_for(method, kmp_table, word, table)
+    and is_justified(place, method, text, word)
   proved require place.start + word.size <= text.size
   claim result.start == place.start and is_honest(result, text, word, table)
   claim is_justified(advance(place, result, table), method, text, word)
@@ -128,7 +133,7 @@ pub fn compare(
 
   clue: Clue = match method {
     :plain => :nothing
-    :kmp => :matched(if is_equal { word.size } else { agreed })
+    :kmp => kmp_clue(kmp_table, word, if is_equal { word.size } else { agreed })
     :horspool => last_letter_clue(word, text[start + word.size - 1])
   }
 

@@ -7,18 +7,30 @@ import ./letters { Letter }
 
 pub type Method = plain | kmp | horspool
 
+// Knuth's table also uses the mismatch. The other methods' tables are the same under either.
+pub type KmpTable = prefix_function | knuth
+
 pub type Clue =
-  | nothing               // The plain search forgets all that it saw.
-  | matched(count: Size)  // The word's first `count` letters matched.
-  | ends_on(Letter)       // This is the passage's letter at the word's last place.
-  | ends_on_other         // That letter is none of those before the word's last.
+  | nothing                    // The plain search forgets all that it saw.
+  | matched(count: Size)       // The word's first `count` letters matched.
+  | failed_after(count: Size)  // They did, and its next letter didn't.
+  | ends_on(Letter)            // This is the passage's letter at the word's last place.
+  | ends_on_other              // That letter is none of those before the word's last.
 
 // `clashes[slide - 1]` is the offset of the letter that rules out a slide shorter than `shift`.
 pub data Entry { clue: Clue, shift: Int, clashes: List<Int> }
 
+// How many letters had matched, if this is one of KMP's clues.
+pub fn Clue.matched_count(self) -> Size? {
+  match self {
+    :matched(count) | :failed_after(count) => count
+    :nothing | :ends_on(_) | :ends_on_other => none
+  }
+}
+
 // How many of the word's first letters are known to match after the jump. Only KMP keeps any.
 pub fn Entry.kept(self) -> Int {
-  if @clue is :matched(count) { max(count - @shift, 0) } else { 0 }
+  if @clue.matched_count() is some(count) { max(count - @shift, 0) } else { 0 }
 }
 
 // Whether the clue says that the passage's letter at `offset` differs from the word's letter that
@@ -27,7 +39,9 @@ pub fn is_clash(word: [Letter], clue: Clue, slide: Int, offset: Int) -> Bool {
   if not (1 <= slide <= offset < word.size) { return false }
   match clue {
     :nothing => false
-    :matched(count) => offset < count and word[offset] != word[offset - slide]
+    :failed_after(count) if offset == count => word[offset] == word[offset - slide]
+    :matched(count) | :failed_after(count) =>
+      offset < count and word[offset] != word[offset - slide]
     :ends_on(letter) => offset == word.size - 1 and letter != word[offset - slide]
     :ends_on_other => offset == word.size - 1
   }
@@ -63,22 +77,29 @@ fn entry_for(word: [Letter], clue: Clue) -> Entry {
 }
 
 // Whether a method can ever be left with this clue.
-pub spec fn can_arise(method: Method, word: [Letter], clue: Clue) -> Bool {
+pub spec fn can_arise(method: Method, kmp_table: KmpTable, word: [Letter], clue: Clue) -> Bool {
   match clue {
     :nothing => method == :plain
+    :matched(count) if kmp_table == :knuth => method == :kmp and count == word.size
     :matched(count) => method == :kmp and count <= word.size
+    :failed_after(count) => method == :kmp and kmp_table == :knuth and count < word.size
     :ends_on(letter) => method == :horspool and any i in 0..word.size - 1 { word[i] == letter }
     :ends_on_other => method == :horspool
   }
 }
 
-fn clues_for(method: Method, word: [Letter]) -> List<Clue> {
-  claim every clue: Clue { result.has(clue) == can_arise(method, word, clue) }
+// What KMP goes on, when an attempt ends with `count` letters matched.
+pub fn kmp_clue(kmp_table: KmpTable, word: [Letter], count: Size) -> Clue {
+  if kmp_table == :knuth and count < word.size { :failed_after(count) } else { :matched(count) }
+}
+
+fn clues_for(method: Method, kmp_table: KmpTable, word: [Letter]) -> List<Clue> {
+  claim every clue: Clue { result.has(clue) == can_arise(method, kmp_table, word, clue) }
 
   var clues = List<Clue>()
   match method {
     :plain => clues.push(:nothing)
-    :kmp => for count in 0..word.size + 1 { clues.push(:matched(count)) }
+    :kmp => for count in 0..word.size + 1 { clues.push(kmp_clue(kmp_table, word, count)) }
     :horspool => {
       clues.push(:ends_on_other)
       for i in 0..word.size - 1 {
@@ -92,27 +113,38 @@ fn clues_for(method: Method, word: [Letter]) -> List<Clue> {
 }
 
 // The table has a correct entry for each of the method's clues, and no others.
-pub spec fn is_table_for(method: Method, word: [Letter], table: [Entry]) -> Bool {
+pub spec fn is_table_for(
+  method: Method,
+  kmp_table: KmpTable,
+  word: [Letter],
+  table: [Entry],
+) -> Bool {
   (every entry in table {
-    can_arise(method, word, entry.clue) and is_shortest_slide(word, entry)
+    can_arise(method, kmp_table, word, entry.clue) and is_shortest_slide(word, entry)
   })
     and every clue: Clue {
-      if can_arise(method, word, clue) {
+      if can_arise(method, kmp_table, word, clue) {
         any entry in table { entry.clue == clue }
       }
     }
 }
 
-pub fn build(method: Method, word: [Letter]) -> List<Entry> {
-  claim is_table_for(method, word, result)
+pub fn build(method: Method, kmp_table: KmpTable, word: [Letter]) -> List<Entry> {
+  claim is_table_for(method, kmp_table, word, result)
 
-  clues_for(method, word).map(clue => entry_for(word, clue))
+  clues_for(method, kmp_table, word).map(clue => entry_for(word, clue))
 }
 
 // Each entry of a table has the shift that a textbook defines. The code and the claims above share
 // `is_clash`, so this is worded without it.
-pub proof fn shift_is_the_textbooks(method: Method, word: [Letter], table: [Entry], index: Size) {
-  require word.size > 0 and is_table_for(method, word, table) and index < table.size
+pub proof fn shift_is_the_textbooks(
+  method: Method,
+  kmp_table: KmpTable,
+  word: [Letter],
+  table: [Entry],
+  index: Size,
+) {
+  require word.size > 0 and is_table_for(method, kmp_table, word, table) and index < table.size
 
   spec shift = table[index].shift
   spec last = word.size - 1
@@ -120,6 +152,8 @@ pub proof fn shift_is_the_textbooks(method: Method, word: [Letter], table: [Entr
     :nothing | :matched(0) => shift == 1
     :matched(count) => overlaps_itself(word, count, shift)
       and every shorter in 1..shift { not overlaps_itself(word, count, shorter) }
+    :failed_after(count) => suits_knuth(word, count, shift)
+      and every shorter in 1..shift { not suits_knuth(word, count, shorter) }
     :ends_on(letter) => shift <= last
       and word[last - shift] == letter
       and every shorter in 1..shift { word[last - shorter] != letter }
@@ -141,4 +175,10 @@ pub proof fn shift_is_the_textbooks(method: Method, word: [Letter], table: [Entr
 // Whether the word's first `count` letters agree with themselves after a slide that's no longer.
 pub spec fn overlaps_itself(word: [Letter], count: Int, slide: Int) -> Bool {
   1 <= slide <= count and every i in slide..count { word[i] == word[i - slide] }
+}
+
+// The slide clears the failed character, or else it agrees with the matched ones and brings a
+// different letter under the failed one.
+pub spec fn suits_knuth(word: [Letter], count: Int, slide: Int) -> Bool {
+  slide == count + 1 or (overlaps_itself(word, count, slide) and word[count - slide] != word[count])
 }

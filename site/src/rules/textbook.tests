@@ -18,6 +18,19 @@ pub fn prefix_function(word: [Text]) -> List<Int> {
   borders
 }
 
+// Item j is the offset in the word to resume at after j letters matched, or -1 to pass the
+// character.
+pub fn knuth_next(word: [Text]) -> List<Int> {
+  var next = List.filled(word.size + 1, -1), k = -1
+  for j in 1..=word.size {
+    while k >= 0 and word[j - 1] != word[k] { k = next[k] }
+    k += 1
+    next[j] = if j < word.size and word[j] == word[k] { next[k] } else { k }
+  }
+
+  next
+}
+
 pub fn bad_character_shifts(word: [Text]) -> Map<Text, Int> {
   var shifts = Map<Text, Int>()
   for i in 0..word.size - 1 { shifts[word[i]] = word.size - 1 - i }
@@ -50,6 +63,22 @@ pub fn kmp(text: [Text], word: [Text]) -> List<(Int, Int)> {
       j = borders[j - 1]
     } else {
       i += 1
+    }
+  }
+
+  compared
+}
+
+pub fn knuth(text: [Text], word: [Text]) -> List<(Int, Int)> {
+  next = knuth_next(word)
+  var compared = List<(Int, Int)>(), i = 0, j = 0
+  while i - j + word.size <= text.size {
+    if j >= 0 { compared.push((i, j)) }
+    if j < 0 or text[i] == word[j] {
+      i += 1
+      j = if j + 1 == word.size { next[j + 1] } else { j + 1 }
+    } else {
+      j = next[j]
     }
   }
 

@@ -1,8 +1,13 @@
 import ./letters
-import ./tables { Method }
+import ./tables { KmpTable, Method }
 
-fn fates(method: Method, text: Str, word: Str) -> List<Fate> {
-  run = Search(method, letters.split(text), letters.split(word))
+fn fates(
+  method: Method,
+  text: Str,
+  word: Str,
+  kmp_table: KmpTable = :prefix_function,
+) -> List<Fate> {
+  run = Search(method, letters.split(text), letters.split(word), kmp_table: kmp_table)
   List.filled_by(text.size, start => verdict_at(run, start)).filter_map(verdict => verdict?.fate)
 }
 
@@ -13,6 +18,13 @@ test "the plain search skips nothing" {
 test "KMP blames a letter that matched, and Horspool the letter at the word's end" {
   expect fates(:kmp, "abxabc", "abc") == [:failed(2), :skipped(1), :failed(2), :found]
   expect fates(:horspool, "abxabc", "abc") == [:failed(2), :skipped(2), :skipped(2), :found]
+}
+
+test "Knuth's table blames the leftmost matched letter that it can, or else the failed one" {
+  expect fates(:kmp, "aaacaaab", "aaab", kmp_table: :knuth)
+    == [:failed(3), :failed(3), :skipped(3), :skipped(3), :found]
+  expect fates(:kmp, "GCATCGCAGAGAGTATACAGTACG", "GCAGAGAG", kmp_table: :knuth)[1..4]
+    == [:skipped(1), :skipped(2), :skipped(3)]
 }
 
 test "Horspool blames the last letter even when an earlier one ended the attempt" {

@@ -35,7 +35,7 @@ pub view Staircase(entry: Entry, word: List<Letter>) {
 fn clue_glyph(clue: Clue, word: [Letter], offset: Int) -> Text {
   if not is_known(clue, word.size, offset) { return "?" }
   match clue {
-    :matched(_) => glyph(word[offset])
+    :matched(_) | :failed_after(_) => glyph(word[offset])
     :ends_on(letter) => glyph(letter)
     :nothing | :ends_on_other => "◆"
   }

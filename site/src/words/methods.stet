@@ -17,7 +17,7 @@ pub table table_heading(method: Method) -> Str {
 pub fn clue_label(clue: Clue) -> Text {
   match clue {
     :nothing => "always"
-    :matched(count) => "{count}"
+    :matched(count) | :failed_after(count) => "{count}"
     :ends_on(letter) => glyph(letter)
     :ends_on_other => "other"
   }

@@ -27,8 +27,9 @@ fn describe_jump(entry: Entry, last: Str) -> Text {
   slide = "slide {entry.shift}"
   match entry.clue {
     :nothing => "Slide {entry.shift}."
-    :matched(count) if entry.kept() > 0 => "With {count} matched, {slide} and keep {entry.kept()}."
-    :matched(count) => "With {count} matched, {slide}."
+    :matched(count) | :failed_after(count) if entry.kept() > 0 =>
+      "With {count} matched, {slide} and keep {entry.kept()}."
+    :matched(count) | :failed_after(count) => "With {count} matched, {slide}."
     :ends_on(_) | :ends_on_other => "With {quote(last)} over the word’s end, {slide}."
   }
 }
