@@ -2,11 +2,11 @@
 import test_tabs { BrowserTab }
 import ./examples
 import ./reading { open_with }
-import ./rules/tables { Method }
+import ./rules/tables { KmpTable, Method }
 import ./rules/textbook
 
 // Each of a sample's characters is one code point.
-pub data Sample { passage: Text, word: Text }
+pub data Sample { passage: Text, word: Text, kmp_table: KmpTable = :prefix_function }
 
 // This has the longest word and over a thousand characters, so that every figure on the page gets
 // large. It ends with a dozen matches, and some of its characters take several bytes.
@@ -19,11 +19,15 @@ pub const large = Sample {
     + " The end.",
 }
 
-pub const samples: List<Sample> =
+const by_default: List<Sample> =
   examples.all.map(example => Sample { passage: example.passage, word: example.word }) + [large]
+
+pub const samples: List<Sample> =
+  by_default + by_default.map(sample => Sample { ..sample, kmp_table: :knuth })
 
 pub fn Sample.open(self) -> BrowserTab {
   tab = open_with("", @word)
+  if @kmp_table == :knuth { tab.type("KMP table", "Knuth’s") }
   tab.paste("Passage", @passage)
   tab
 }
@@ -31,10 +35,16 @@ pub fn Sample.open(self) -> BrowserTab {
 // `is_last` says that the word moves on after this comparison.
 pub data Comparison { start: Int, position: Int, is_last: Bool }
 
-pub data Run { method: Method, text: List<Text>, word: List<Text>, comparisons: List<Comparison> }
+pub data Run {
+  method: Method,
+  kmp_table: KmpTable,
+  text: List<Text>,
+  word: List<Text>,
+  comparisons: List<Comparison>,
+}
 
 pub fn Sample.runs(self) -> List<Run> {
-  Method.all.map(method => Run(method, characters(@passage), characters(@word)))
+  Method.all.map(method => Run(method, @kmp_table, characters(@passage), characters(@word)))
 }
 
 fn characters(typed: Str) -> List<Text> {
@@ -43,9 +53,10 @@ fn characters(typed: Str) -> List<Text> {
   found
 }
 
-fn Run.new(method: Method, text: [Text], word: [Text]) -> Run {
+fn Run.new(method: Method, kmp_table: KmpTable, text: [Text], word: [Text]) -> Run {
   compared = match method {
     :plain => textbook.plain(text, word)
+    :kmp if kmp_table == :knuth => textbook.knuth(text, word)
     :kmp => textbook.kmp(text, word)
     :horspool => textbook.horspool(text, word)
   }
@@ -59,7 +70,7 @@ fn Run.new(method: Method, text: [Text], word: [Text]) -> Run {
     }
   })
 
-  Run { method, text, word, comparisons }
+  Run { method, kmp_table, text, word, comparisons }
 }
 
 pub fn most_steps(runs: [Run]) -> Int { runs.map(run => run.comparisons.size).max() else 0 }
@@ -70,6 +81,9 @@ pub fn Run.table(self) -> List<Row> {
   var rows = List<Row>()
   match @method {
     :plain => rows.push(Row { label: "always", shift: 1 })
+    :kmp if @kmp_table == :knuth => for count, next in textbook.knuth_next(@word) {
+      rows.push(Row { label: "{count}", shift: count - next })
+    }
     :kmp => {
       rows.push(Row { label: "0", shift: 1 })
       for i, border in textbook.prefix_function(@word) {

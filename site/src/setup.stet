@@ -4,6 +4,7 @@ import ./examples
 import ./player
 import ./rules/lesson { Lesson, Problem }
 import ./rules/queries { Query }
+import ./rules/tables { KmpTable }
 
 pub type Prepared = ready(Lesson) | refused(Problem)
 
@@ -12,12 +13,17 @@ pub type Prepared = ready(Lesson) | refused(Problem)
 live saved = storage.slot("query", Query.of(examples.all[0]), area: :tab)
 live saved_aside = storage.slot("aside", List<Query>(), area: :tab)
 
+// The choice of table isn't part of a query, since it stays when another one is picked.
+live saved_table = storage.slot("kmp_table", KmpTable.prefix_function, area: :tab)
+
 pub live query = @saved.value
 pub live aside = @saved_aside.value
-pub live prepared = prepare(@query)
+pub live kmp_table = @saved_table.value
+pub live prepared = prepare(@query, @kmp_table)
 
-fn prepare(asked: Query) -> Prepared {
-  :ready(Lesson(asked.passage, asked.word, ignores_case: asked.ignores_case) catch problem {
+fn prepare(asked: Query, chosen: KmpTable) -> Prepared {
+  Query { passage, word, ignores_case } = asked
+  :ready(Lesson(passage, word, ignores_case: ignores_case, kmp_table: chosen) catch problem {
     return :refused(problem)
   })
 }
@@ -25,6 +31,11 @@ fn prepare(asked: Query) -> Prepared {
 pub fn ask(asked: Query) {
   player.rewind()
   @saved.set(asked)
+}
+
+pub fn choose_table(chosen: KmpTable) {
+  player.rewind()
+  @saved_table.set(chosen)
 }
 
 // Puts another passage in the form, and keeps the one that was there.

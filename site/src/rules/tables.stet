@@ -3,12 +3,14 @@
 // which clue they use.
 //
 // An *offset* counts letters from where the word stood before it slid.
+import json { Json }
 import ./letters { Letter }
 
 pub type Method = plain | kmp | horspool
 
 // Knuth's table also uses the mismatch. The other methods' tables are the same under either.
 pub type KmpTable = prefix_function | knuth
+pub KmpTable is Json
 
 pub type Clue =
   | nothing                    // The plain search forgets all that it saw.

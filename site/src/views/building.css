@@ -9,6 +9,7 @@
 }
 
 .explanation { min-height: 2lh; margin: 0; overflow-wrap: anywhere }
+.longer { min-height: 3lh; margin-bottom: 0.2rem }
 
 @media (max-width: 640px) {
   .workshop { --entry-width: 1.45rem; --entry-font: 0.78rem }

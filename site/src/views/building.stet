@@ -28,7 +28,7 @@ view Workshop(search: Search, filled: Int) {
       <p>{methods.idea(search.method)}</p>
     </hgroup>
     <SkipTable search={search} filled={filled} current={filled - 1}/>
-    <p class="explanation">
+    <p class="explanation" class.longer={search.method == :kmp and search.kmp_table == :knuth}>
       <strong>{question(entry, search.word)}</strong>" {answer(entry, search.word)}"
     </p>
     <Staircase key={filled} entry={entry} word={search.word}/>

@@ -1,6 +1,7 @@
 import test_tabs { BrowserTab, css }
 import ../model { Row, Run, Sample, quoted }
 import ../reading { open_with, shown }
+import ../rules/tables { KmpTable }
 
 with test_tabs
 
@@ -41,10 +42,28 @@ test "with no overlap, the word slides past all that matched" {
       + "The word can’t begin again inside that, so it slides past it all, by 2."
 }
 
+test "Knuth's entry shows what the failed character isn't, and the slides that it rules out" {
+  tab = Sample { passage: "abababacaba", word: "ababaca", kmp_table: :knuth }.open()
+  tab.type("Progress", "4")
+  expect shown(tab, :kmp, "dd") == "1 1 3 3 5 ? ? ?"
+  expect shown(tab, :kmp, ".clue .tile") == "a b a b not a ? ?"
+  expect shown(tab, :kmp, ".slid small") == "✕ ✕ ✕ ✕ fits" and shown(tab, :kmp, ".mark-same") == ""
+  for (slide, blamed) in [(1, 1), (2, 4), (3, 3), (4, 4)] {
+    tile = ".rung:nth-child({slide + 2}) .mark-differs:nth-of-type({blamed - slide + 1})"
+    expect shown(tab, :kmp, tile) == "a"
+  }
+
+  expect shown(tab, :kmp, ".explanation")
+    == "What if “abab” matched, and the next character isn’t “a”? "
+      + "What matched rules out slides 1 and 3. "
+      + "The failed character rules out slides 2 and 4, which would bring “a” under it again. "
+      + "A slide of 5 clears the failed character, and keeps nothing."
+}
+
 test "long tables fill with the textbook's entries, each with its own staircase and answer" {
   set_time_limit(120s)
   word = each("abracadabra", model.large.word)
-  sample = Sample { passage: word, word }
+  sample = Sample { passage: word, word, kmp_table: each(KmpTable.prefix_function, KmpTable.knuth) }
   tab = sample.open()
   runs = sample.runs().filter(run => run.method != :plain)
   entries = runs[0].table().size
@@ -64,7 +83,10 @@ test "long tables fill with the textbook's entries, each with its own staircase 
       check_staircase(tab, run, rows[filled - 1])
       if run.method == :kmp and 1 < filled < entries {
         matched = quoted(run.word[..filled - 1].join(""))
-        expect shown(tab, :kmp, ".explanation strong") == "What if only {matched} matched?"
+        expect shown(tab, :kmp, ".explanation strong") == match sample.kmp_table {
+          :prefix_function => "What if only {matched} matched?"
+          :knuth => "What if {matched} matched, and the next character isn’t {quoted(run.word[filled - 1])}?"
+        }
       }
     }
 
@@ -86,7 +108,16 @@ fn check_staircase(tab: BrowserTab, run: Run, row: Row) {
     0
   }
 
-  answer = if kept > 0 {
+  has_failed = method == :kmp and run.kmp_table == :knuth and row.label != "{run.word.size}"
+  expect shown(tab, method, ".failed")
+    == if has_failed { "not {model.visible(run.word[kept + row.shift])}" } else { "" }
+
+  answer = if has_failed and kept < 0 {
+    "A slide of {row.shift} clears the failed character, and keeps nothing."
+  } else if has_failed {
+    "A slide of {row.shift} brings {quoted(run.word[kept])} under the failed character, "
+      + "and keeps {if kept == 0 { "nothing" } else { quoted(run.word[..kept].join("")) }}."
+  } else if kept > 0 {
     "ends in {quoted(run.word[..kept].join(""))}, which is also how the word begins. "
       + "Lining those up takes a slide of {row.label} − {kept} = {row.shift}."
   } else if method == :horspool and row.label != "other" {

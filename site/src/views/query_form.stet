@@ -1,7 +1,9 @@
 import ../examples
 import ../rules/lesson { Problem, max_passage, max_word }
 import ../rules/queries { Query }
+import ../rules/tables { KmpTable }
 import ../setup
+import ../words/methods
 
 pub view QueryForm() {
   <section class="query" aria-label="What to search">
@@ -35,6 +37,14 @@ pub view QueryForm() {
       </label>
     </div>
     <Examples/>
+    <label class="kmp-table">
+      "KMP table"
+      <select value={setup.kmp_table} on.change={setup.choose_table(value)}>
+        for choice in KmpTable.all {
+          <option value={choice.name}>{methods.table_name(choice)}</option>
+        }
+      </select>
+    </label>
   </section>
   match setup.prepared {
     :refused(problem) => <p class="alert warning" role="alert">{advice(problem)}</p>

@@ -1,6 +1,6 @@
 import random
-import test_tabs { BrowserTab, css, open_tab }
-import ../reading { open_with }
+import test_tabs { BrowserTab, css, open_blank_tab, open_tab, wait }
+import ../reading { open_with, progress, shown }
 
 with test_tabs
 
@@ -38,6 +38,53 @@ test "a passage comes back even when the browser's storage is full" {
   tab.click("Overlaps")
   tab.click("Your passage")
   expect tab.value("Passage") == "My own passage"
+}
+
+fn kmp_total(tab: BrowserTab) -> Text {
+  tab.click("See what was read")
+  shown(tab, :kmp, ".total")
+}
+
+test "choosing a table starts over, and the choice stays through picking, reloading and typing" {
+  tab = open_with("aaacaaab", "aaab")
+  expect tab.value("KMP table") == "prefix_function" and kmp_total(tab) == "11 reads"
+  tab.type("KMP table", "Knuth’s")
+  expect progress(tab) == "Entry 1 of 5" and kmp_total(tab) == "9 reads"
+
+  tab.click("A spell")
+  tab.reload()
+  expect tab.texts(css(".examples [aria-pressed=true]")) == ["A spell"]
+  expect tab.value("KMP table") == "knuth" and kmp_total(tab) == "103 reads"
+  tab.type("KMP table", "Prefix function")
+  expect kmp_total(tab) == "104 reads"
+  tab.click("Your passage")
+  expect tab.value("KMP table") == "prefix_function" and kmp_total(tab) == "11 reads"
+
+  tab.type("KMP table", "Knuth’s")
+  tab.type("Passage", "GCATCGCAGAGAGTATACAGTACG")
+  tab.type("Word to find", "GCAGAGAG")
+  expect tab.value("KMP table") == "knuth" and kmp_total(tab) == "18 reads"
+  tab.type("KMP table", "Prefix function")
+  expect kmp_total(tab) == "19 reads"
+}
+
+test "choosing a table stops the playing, and leaves other tabs alone" {
+  (tab, other) = (open_tab("/"), open_tab("/"))
+  tab.click("Play")
+  wait(3s)
+  tab.type("KMP table", "Knuth’s")
+  wait(1m)
+  expect progress(tab) == "Entry 1 of 12" and other.value("KMP table") == "prefix_function"
+}
+
+test "a tab that was saved before there was a choice keeps its passages, and gets the default" {
+  tab = open_blank_tab()
+  tab.store(:tab, "query", `{"passage":"aaacaaab","word":"aaab","ignores_case":false}`)
+  tab.store(:tab, "aside", `[{"passage":"Earlier","word":"e","ignores_case":true}]`)
+  tab.visit("/")
+  expect tab.value("KMP table") == "prefix_function" and kmp_total(tab) == "11 reads"
+  tab.click("Your passage")
+  expect tab.value("Passage") == "Earlier"
 }
 
 type Move = write_passage | write_word | pick | reload

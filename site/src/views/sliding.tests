@@ -2,6 +2,7 @@
 import test_tabs { BrowserTab, css, open_tab }
 import ../model { Comparison, Run, Sample, samples, visible }
 import ../reading { drawn_at, go_to_step, progress, shown }
+import ../rules/tables { KmpTable }
 
 with test_tabs
 
@@ -47,7 +48,7 @@ test "every lane is right at every step of a short lesson" {
     (" a a  a ", " a "),
     ("aabaabaaab", "aabaaa"),
   )
-  sample = Sample { passage, word }
+  sample = Sample { passage, word, kmp_table: each(KmpTable.prefix_function, KmpTable.knuth) }
   tab = sample.open()
   tab.click("Slide the word")
   runs = sample.runs()

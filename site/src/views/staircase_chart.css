@@ -33,6 +33,11 @@
 .clue { margin-bottom: 0.3rem }
 .clue .tile { background: none; box-shadow: inset 0 0 0 1px var(--rule) }
 .clue .known { background: var(--witness); color: var(--on-witness); box-shadow: none; font-weight: 700 }
+.clue .failed { position: relative; box-shadow: inset 0 0 0 min(2px, var(--cell) / 10) var(--witness); color: var(--differs); font-weight: 700 }
+
+/* A long word's tiles have room for just one letter, so "not" goes above. */
+.failed i { position: absolute; bottom: 100%; left: 50%; translate: -50% 0; font: 700 0.7rem / 1.1 var(--font-sans) }
+
 .fits .tile { background: var(--method-wash); color: var(--method); font-weight: 700 }
 .rung .mark-same { background: var(--same); color: var(--sheet) }
 .rung .mark-differs { background: var(--differs); color: var(--sheet); font-weight: 700 }

@@ -7,9 +7,13 @@ pub view Staircase(entry: Entry, word: List<Letter>) {
     <div class="staircase" style.--letters={word.size}>
       <div class="rung clue" style.--slide={0}>
         for offset in 0..word.size {
-          <span class="tile" class.known={is_known(entry.clue, word.size, offset)}>
-            {clue_glyph(entry.clue, word, offset)}
-          </span>
+          if entry.clue == :failed_after(offset) {
+            <span class="tile failed"><i>"not "</i>{glyph(word[offset])}</span>
+          } else {
+            <span class="tile" class.known={is_known(entry.clue, word.size, offset)}>
+              {clue_glyph(entry.clue, word, offset)}
+            </span>
+          }
         }
         <small>"what’s known of the passage"</small>
       </div>

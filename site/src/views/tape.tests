@@ -34,6 +34,17 @@ test "pointing at a skipped position shows the character that ruled it out" {
   expect tab.count(css(".witness")) == 0 and shown(tab, :kmp, ".compared") == "c d"
 }
 
+test "with Knuth's table, a skipped position can blame the character that failed" {
+  tab = model.Sample { passage: "aaacaaab", word: "aaab", kmp_table: :knuth }.open()
+  reading.go_to_step(tab, 5)
+  for position in [2, 3] {
+    tab.hover(css(skipped("kmp", position)))
+    expect drawn_at(tab, :kmp, ".witness") == 3
+    expect shown(tab, :kmp, ".narration")
+      == "A match at {position} would need “a” at 3, but the search had already read “c” there."
+  }
+}
+
 test "playing waits while a skip is pointed at, and then goes on" {
   tab = open_at_step(passage, word, 6)
   tab.click("Play")

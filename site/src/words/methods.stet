@@ -1,11 +1,16 @@
 // What the page calls each method, and the rows of its table.
 import ../rules/letters { glyph }
-import ../rules/tables { Clue, Method }
+import ../rules/tables { Clue, KmpTable, Method }
 
 pub table title(method: Method) -> Str {
   :plain    => "Plain search"
   :kmp      => "Knuth–Morris–Pratt"
   :horspool => "Boyer–Moore–Horspool"
+}
+
+pub table table_name(kmp_table: KmpTable) -> Str {
+  :prefix_function => "Prefix function"
+  :knuth           => "Knuth’s"
 }
 
 pub table table_heading(method: Method) -> Str {

@@ -11,7 +11,7 @@ test how_often {
 
 test "the story of every position in each sample is the textbook's" {
   for run in samples[each(0..samples.size)].runs() {
-    search = Search(run.method, run.text, run.word)
+    search = Search(run.method, run.text, run.word, kmp_table: run.kmp_table)
     for position, count in reads.tally(search.steps, run.text.size) {
       blamed = replay.skip_at(search, position)?.witness
       witness = run.witnesses(position).first_where(fair => blamed == fair)
@@ -22,7 +22,7 @@ test "the story of every position in each sample is the textbook's" {
 
 test "every comparison in each sample is told as the textbook makes it" {
   for run in samples[each(0..samples.size)].runs() {
-    search = Search(run.method, run.text, run.word)
+    search = Search(run.method, run.text, run.word, kmp_table: run.kmp_table)
     for i, made in run.comparisons {
       expect describe(search, replay.snapshot(search, i + 1)) == run.narration(made)
     }
