@@ -7,8 +7,8 @@ with test_tabs
 test "the tables follow the word that's typed" {
   tab = open_with("a banana split", "an an")
   tab.type("Progress", "5")
-  expect shown(tab, :kmp, "dt") == "0 1 2 3 4 5"
-  expect shown(tab, :kmp, "dd") == "1 1 2 3 3 3"
+  expect shown(tab, :kmp, ".entry dt") == "0 1 2 3 4 5"
+  expect shown(tab, :kmp, ".shift") == "1 1 2 3 3 3"
   expect shown(tab, :horspool, "dt") == "other a n ␣"
   expect shown(tab, :horspool, "dd") == "5 1 3 2"
 }

@@ -101,6 +101,19 @@ pub fn Run.table(self) -> List<Row> {
   rows
 }
 
+// What's drawn for a row, from top to bottom.
+pub fn Run.drawn(self, row: Row) -> Text {
+  if @method != :kmp { return "{row.label} {row.shift}" }
+  count = row.label.to_int() else panic("KMP's labels are counts")
+  in_book = match @kmp_table {
+    :prefix_function if count == 0 => "—"
+    :prefix_function => "{textbook.prefix_function(@word)[count - 1]}"
+    :knuth => "{textbook.knuth_next(@word)[count]}".replace("-", "−")
+  }
+
+  "{row.label} {row.shift} {in_book}"
+}
+
 // The row of the table that moves the word after this comparison, if it moves.
 pub fn Run.row_for(self, made: Comparison) -> Row? {
   if not made.is_last { return none }

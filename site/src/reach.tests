@@ -153,3 +153,19 @@ test "in any window, whatever the keyboard goes to is in sight, wherever the pag
     expect is_in_sight(tab, ".phantom .compared", F64(height))
   }
 }
+
+test "on a phone, tabbing to a skip shows its sentence even above KMP's tallest table" {
+  set_time_limit(120s)
+  word = "abcdefghijklmnopqrstuvwx"
+  tab = Sample { passage: word + word, word }.open()
+  tab.resize(360, 640)
+  reading.go_to_step(tab, 24)
+  tab.focus("Scroll Knuth–Morris–Pratt")
+  for key in ["shift+tab", "end", "shift+tab"] {
+    tab.press(key)
+    wait(1s)
+  }
+
+  expect is_in_sight(tab, ".narration mark", 640.0)
+    and is_in_sight(tab, ".phantom .compared", 640.0)
+}

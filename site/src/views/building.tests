@@ -11,7 +11,7 @@ test "an entry shows its clue, the clash in each shorter slide, and the slide th
   expect shown(tab, :kmp, ".clue .tile") == "a b c a b ?"
   expect shown(tab, :kmp, ".slid b") == "1 2 3" and shown(tab, :kmp, ".slid small") == "✕ ✕ fits"
   expect shown(tab, :kmp, ".mark-differs") == "a a" and shown(tab, :kmp, ".mark-same") == "a b"
-  expect shown(tab, :kmp, ".current > *") == "5 3"
+  expect shown(tab, :kmp, ".current > *") == "5 3 2"
   expect shown(tab, :kmp, ".explanation")
     == "What if only “abcab” matched? That ends in “ab”, "
       + "which is also how the word begins. Lining those up takes a slide of 5 − 2 = 3."
@@ -45,7 +45,8 @@ test "with no overlap, the word slides past all that matched" {
 test "Knuth's entry shows what the failed character isn't, and the slides that it rules out" {
   tab = Sample { passage: "abababacaba", word: "ababaca", kmp_table: :knuth }.open()
   tab.type("Progress", "4")
-  expect shown(tab, :kmp, "dd") == "1 1 3 3 5 ? ? ?"
+  expect shown(tab, :kmp, ".shift") == "1 1 3 3 5 ? ? ?"
+  expect shown(tab, :kmp, ".book") == "−1 0 −1 0 −1 ? ? ?"
   expect shown(tab, :kmp, ".clue .tile") == "a b a b not a ? ?"
   expect shown(tab, :kmp, ".slid small") == "✕ ✕ ✕ ✕ fits" and shown(tab, :kmp, ".mark-same") == ""
   for (slide, blamed) in [(1, 1), (2, 4), (3, 3), (4, 4)] {
@@ -73,7 +74,9 @@ test "long tables fill with the textbook's entries, each with its own staircase 
       rows = run.table()
       if filled > rows.size { continue }
       cells = List.filled_by(rows.size, i => if i < filled {
-        "{rows[i].label} {rows[i].shift}"
+        run.drawn(rows[i])
+      } else if run.method == :kmp {
+        "{rows[i].label} ? ?"
       } else {
         "{rows[i].label} ?"
       })

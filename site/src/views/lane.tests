@@ -12,7 +12,7 @@ test "each lane says what it compares, and which entry moves the word" {
   expect shown(tab, :plain, ".narration") == "“b” at 3 completes a match at 0. Slide 1."
   expect shown(tab, :kmp, ".narration")
     == "“b” at 3 completes a match at 0. With 4 matched, slide 2 and keep 2."
-  expect shown(tab, :kmp, ".current > *") == "4 2" and shown(tab, :kmp, ".matches") == "1 match"
+  expect shown(tab, :kmp, ".current > *") == "4 2 2" and shown(tab, :kmp, ".matches") == "1 match"
 
   tab.click("Step")
   expect shown(tab, :kmp, ".narration") == "“x” at 4 isn’t “a”. With 2 matched, slide 2."
@@ -44,7 +44,7 @@ test "the count is of the steps shown, and the word only moves by the entry that
     } else {
       compared.push(position)
       expect drawn_at(tab, method, ".word") == start
-      start += (shown(tab, method, ".current dd").to_int() else 0)
+      start += (shown(tab, method, ".current .shift").to_int() else 0)
     }
 
     expect shown(tab, method, ".comparisons").cut(' ').0 == "{compared.size}"

@@ -1,17 +1,29 @@
 import ../rules/search { Search }
-import ../words/methods { clue_label, table_heading }
+import ../words/methods { book_label, book_number, clue_label, table_heading }
 
-// Draws the very table that the search uses. Only its first `filled` entries have their shifts yet.
+// Draws the very table that the search uses. Only its first `filled` entries have their numbers.
 pub view SkipTable(search: Search, filled: Int, current: Int?) {
   <figure class="skip-table">
     <figcaption>{table_heading(search.method)}</figcaption>
     <dl>
+      if search.method == :kmp {
+        <div class="labels">
+          <dt>"matched"</dt>
+          <dd>"shift"</dd>
+          <dd data-tip="Characters matched, minus shift">{book_label(search.kmp_table)}</dd>
+        </div>
+      }
       for i, entry in search.table key i {
         <div class="entry" class.current={current == i} class.blank={i >= filled}>
           <dt>{clue_label(entry.clue)}</dt>
-          <dd>
+          <dd class="shift">
             if i < filled { "{entry.shift}" } else { "?" }
           </dd>
+          if book_number(entry) is some(number) {
+            <dd class="book">
+              if i < filled { {number} } else { "?" }
+            </dd>
+          }
         </div>
       }
     </dl>

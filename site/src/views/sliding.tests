@@ -69,8 +69,7 @@ fn check_lane(tab: BrowserTab, run: Run, step: Int) {
   expect shown(tab, method, ".matches") == found.size.with_noun("match", "matches")
   expect tab.attribute(css(".method-{method.name} .found"), "d")
     == found.map(jump => "M{jump.start} 4h{run.word.size}").join("")
-  expect shown(tab, method, ".entry > *")
-    == run.table().map(row => "{row.label} {row.shift}").join(" ")
+  expect shown(tab, method, ".entry > *") == run.table().map(row => run.drawn(row)).join(" ")
 
   latest = made[made.size - 1]
   expect drawn_at(tab, method, ".word") == latest.start
@@ -96,7 +95,7 @@ fn check_comparison(tab: BrowserTab, run: Run, made: Comparison) {
   expect shown(tab, run.method, ".compared.mark-{mark}") == "{visible(above)} {visible(below)}"
   expect shown(tab, run.method, ".narration") == run.narration(made)
   expect shown(tab, run.method, ".current > *")
-    == (run.row_for(made).map(row => "{row.label} {row.shift}") else "")
+    == (run.row_for(made).map(row => run.drawn(row)) else "")
 }
 
 // The word and the passage both show what this attempt has compared, and what KMP kept from before.

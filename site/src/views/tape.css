@@ -58,6 +58,11 @@
 /* When the focus scrolls to a skip, it brings the sentence above and the phantom below. */
 .column button { scroll-margin-block: calc(var(--clear-of-bar) + 13rem) 3rem }
 
+/* On a phone, KMP's table can wrap onto three lines between them. */
+@media (max-width: 480px) {
+  .column button { scroll-margin-top: calc(var(--clear-of-bar) + 19rem) }
+}
+
 .reel .mark-same { background: var(--same-wash); color: var(--same) }
 .reel .mark-remembered, .swatch { background: none; color: var(--same); box-shadow: inset 0 0 0 1.5px var(--same) }
 .reel .compared { color: var(--sheet); font-weight: 700 }

@@ -8,7 +8,7 @@ test "each step fills one entry of each table, until that table is full" {
   for (kmp, horspool) in [
     ("1 ? ? ?", "3 ? ?"), ("1 1 ? ?", "3 2 ?"), ("1 1 2 ?", "3 2 1"), ("1 1 2 2", "3 2 1"),
   ] {
-    expect shown(tab, :kmp, "dd") == kmp and shown(tab, :horspool, "dd") == horspool
+    expect shown(tab, :kmp, ".shift") == kmp and shown(tab, :horspool, "dd") == horspool
     tab.click("Step")
   }
 

@@ -1,6 +1,6 @@
 // What the page calls each method, and the rows of its table.
 import ../rules/letters { glyph }
-import ../rules/tables { Clue, KmpTable, Method }
+import ../rules/tables { Clue, Entry, KmpTable, Method }
 
 pub table title(method: Method) -> Str {
   :plain    => "Plain search"
@@ -26,6 +26,18 @@ pub fn clue_label(clue: Clue) -> Text {
     :ends_on(letter) => glyph(letter)
     :ends_on_other => "other"
   }
+}
+
+pub table book_label(kmp_table: KmpTable) -> Str {
+  :prefix_function => "π"
+  :knuth           => "next"
+}
+
+// What a book prints for one of KMP's entries. The prefix function isn't defined at 0.
+pub fn book_number(entry: Entry) -> Text? {
+  if entry.clue == :matched(0) { return "—" }
+  number = (try entry.clue.matched_count()) - entry.shift
+  if number < 0 { "−{-number}" } else { "{number}" }
 }
 
 pub table idea(method: Method) -> Str {
