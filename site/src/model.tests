@@ -148,6 +148,18 @@ pub fn Run.narration(self, made: Comparison) -> Text {
   "{seen} {outcome}. {jump}."
 }
 
+// The position, comparisons, result, entry and shift of each attempt.
+pub fn Run.attempts(self) -> List<List<Text>> {
+  var counts = List.filled(@room(), 0)
+  for made in @comparisons { counts[made.start] += 1 }
+  @comparisons.filter_map(made => {
+    row = try @row_for(made)
+    outcome = if @occurs_at(made.start) { "match" } else { "failed at {made.position}" }
+    cells: List<Text> = ["{made.start}", "{counts[made.start]}", outcome, row.label, "{row.shift}"]
+    some(cells)
+  })
+}
+
 // How many positions the word fits at.
 pub fn Run.room(self) -> Int { @text.size - @word.size + 1 }
 
