@@ -169,3 +169,25 @@ test "on a phone, tabbing to a skip shows its sentence even above KMP's tallest 
   expect is_in_sight(tab, ".narration mark", 640.0)
     and is_in_sight(tab, ".phantom .compared", 640.0)
 }
+
+test "in any window, an attempt is in sight as the keyboard goes to it, and then so is its lane" {
+  set_time_limit(240s)
+  (width, height) = windows[each(0..windows.size)]
+  tab = open_tall_results(width, height)
+  expect not tab.overflows_horizontally(css(".attempts :is(.rows, th, td)"))
+  tab.focus("Attempts by Knuth–Morris–Pratt")
+  for key in ["ctrl+end", "pageup", "pageup", "up"] {
+    tab.press(key)
+    wait(200ms)
+    expect is_in_sight(tab, ".method-kmp .is-current", F64(height))
+  }
+
+  expect not tab.overflows_horizontally(css(".attempts td"))
+  tab.press("enter")
+  expect is_in_sight(tab, ".lane.method-kmp", F64(height))
+
+  // The middle of this cell is well clear of its number.
+  tab.press("e")
+  tab.click(css(".method-plain tbody tr:nth-of-type(3) td:nth-child(2)"))
+  expect progress(tab) == "Step 3 of 1,648" and is_in_sight(tab, ".lane.method-plain", F64(height))
+}

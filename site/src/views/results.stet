@@ -1,5 +1,6 @@
 // The last chapter, which shows what each method read.
 import ../rules/lesson { Lesson }
+import ./attempt_lists { AttemptLists }
 import ./routes { Routes }
 import ./scoreboard { Scoreboard }
 import ./shading { ShadeLegend, Shading }
@@ -14,5 +15,6 @@ pub view Results(lesson: Lesson) {
       <Scoreboard lesson={lesson}/>
       <Routes lesson={lesson}/>
     </div>
+    <AttemptLists lesson={lesson}/>
   </div>
 }

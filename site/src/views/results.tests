@@ -8,7 +8,7 @@ test "the scoreboard adds up each method's work" {
   tab = open_results("abxabcz", "abc")
   expect tab.texts(css(".extent"))
     == ["The passage has 7 characters, and 5 positions to try or skip."]
-  expect tab.texts(css("tbody tr > *")).chunks(5).map(row => row.join(" "))
+  expect tab.texts(css(".summary tbody tr > *")).chunks(5).map(row => row.join(" "))
     == ["Plain search 9 5 0 1", "Knuth–Morris–Pratt 7 3 2 1", "Boyer–Moore–Horspool 4 2 3 3"]
 }
 
@@ -27,7 +27,7 @@ test "each sample's scoreboard and chart are the textbook's" {
   tab = sample.open()
   tab.click("See what was read")
   runs = sample.runs()
-  cells = tab.texts(css("tbody tr > *"))
+  cells = tab.texts(css(".summary tbody tr > *"))
   for row, run in runs {
     tried = run.comparisons.count(comparison => comparison.is_last)
     figures = [

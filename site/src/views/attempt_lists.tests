@@ -1,0 +1,98 @@
+import test_tabs { BrowserTab, css, wait }
+import ../model { Sample }
+import ../reading { drawn_at, progress, shown }
+import ../rules/tables { KmpTable, Method }
+
+with test_tabs
+
+const short = Sample { passage: "aaacaaab", word: "aaab", kmp_table: :knuth }
+const kmp_list = "Attempts by Knuth–Morris–Pratt"
+
+fn open_attempts(sample: Sample) -> BrowserTab {
+  tab = sample.open()
+  tab.click("See what was read")
+  wait(100ms)
+  tab
+}
+
+fn rows(tab: BrowserTab, method: Method) -> List<Text> {
+  tab.texts(css(".method-{method.name} tbody tr"))
+}
+
+test "each method lists its attempts under the five headings" {
+  tab = open_attempts(short)
+  expect shown(tab, :kmp, "th") == "Position Comparisons Result Entry Shift"
+  expect rows(tab, :kmp) == ["0 4 failed at 3 3 1", "1 1 failed at 3 2 3", "4 4 match 4 4"]
+  expect tab.texts(css(".count")) == ["5 attempts", "3 attempts", "2 attempts"]
+  for run in short.runs() {
+    expect rows(tab, run.method) == run.attempts().map(cells => cells.join(" "))
+  }
+}
+
+test "a click on any cell goes to that attempt's first comparison, paused" {
+  tab = open_attempts(short)
+  tab.click(css(".method-kmp tbody tr:nth-of-type(3) td:nth-child({each(1..6)}) button"))
+  wait(10s)
+  expect progress(tab) == "Step 6 of 14" and drawn_at(tab, :kmp, ".word") == 4
+}
+
+test "the keyboard can choose every row, and then step on from there" {
+  set_time_limit(120s)
+  tab = open_attempts(short)
+  for run in short.runs() {
+    for row, cells in run.attempts() {
+      tab.focus("Attempts by {methods.title(run.method)}")
+      for _ in 0..row { tab.press("down") }
+      tab.press("enter")
+      first =
+        run.comparisons.find_where(made => "{made.start}" == cells[0]) else panic("it stood there")
+      expect progress(tab) == "Step {first + 1} of 14"
+      tab.press("right")
+      expect progress(tab) == "Step {first + 2} of 14"
+      tab.press("e")
+    }
+  }
+}
+
+test "in a list, Left doesn't step back out of the chapter" {
+  tab = open_attempts(short)
+  for key in ["left", "right", "left"] { tab.press_in(kmp_list, key) }
+  expect progress(tab) == "Finished"
+}
+
+test "the longest lists are short to draw and to tab past, and their last row can be chosen" {
+  set_time_limit(240s)
+  kmp_table = each(KmpTable.prefix_function, KmpTable.knuth)
+  tab = open_attempts(Sample { passage: "a".repeat(3001), word: "a".repeat(24), kmp_table })
+  expect tab.bounding_box(css(".attempts")).height < 600.0 and tab.count(css(".attempts tr")) < 200
+  expect tab.texts(css(".count")) == List.filled(3, "2,977 attempts")
+
+  tab.scroll_by(css(".method-plain .rows"), 0.0, 1000000.0)
+  wait(1s)
+  expect rows(tab, :plain).last() == "2976 24 match always 1"
+
+  tab.press_in("Attempts by Plain search", "tab")
+  expect tab.is_focused(kmp_list)
+  tab.press("ctrl+end")
+  expect rows(tab, :kmp).last() == "2976 1 match 24 1"
+  tab.press("enter")
+  expect progress(tab) == "Step 3,000 of 71,448"
+}
+
+test "after scrolling, a slow click chooses the row under the pointer, even at the list's edge" {
+  set_time_limit(120s)
+  tab = open_attempts(Sample { passage: "-".repeat(200), word: "a" })
+  list = css(".method-kmp .rows")
+  for y in [36.0, 150.0, 346.0] {
+    tab.scroll_by(list, 0.0, 2000.0)
+    wait(1s)
+    tab.point_at(list, 120.0, y)
+    position = shown(tab, :kmp, "tr:hover td:first-child").to_int() else panic("no row is there")
+    tab.pointer_down()
+    wait(200ms)
+    tab.point_at(list, 122.0, y)
+    tab.pointer_up()
+    expect progress(tab) == "Step {position + 1} of 200"
+    tab.press("e")
+  }
+}
