@@ -1,9 +1,12 @@
 import widgets/shortcuts
 import widgets/tooltips
+import ./copier { BrowserCopier, Copier }
 import ./keys
 import ./setup
 import ./views/query_form { QueryForm }
 import ./views/stage { Stage }
+
+with Copier = BrowserCopier {}
 
 view Page() {
   <main on.keydown={if setup.prepared is :ready(lesson) { keys.press(event, lesson) }}>

@@ -2,6 +2,8 @@
 header { display: flex; flex-wrap: wrap; gap: 0.2rem 0.6rem; align-items: baseline; justify-content: space-between; margin-bottom: 0.4rem }
 h3 { margin: 0; color: var(--method); font: 600 1.1rem var(--font-heading) }
 .count { color: var(--method); font-weight: 600 }
+.copying { display: flex; gap: 0.6rem; align-items: center; margin-bottom: 0.5rem; font-size: 0.82rem }
+.copying button { flex: none; border: 1px solid var(--rule) }
 
 .rows { max-height: min(22rem, 55vh); margin: 0; padding: 0; border: 1px solid var(--rule); border-radius: 6px; isolation: isolate }
 .rows :global(table) { min-width: 19rem }

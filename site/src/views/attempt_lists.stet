@@ -1,7 +1,9 @@
 // Each method's attempts, to check a written trace against.
 import fields
+import icons { Icon }
 import extra/data_table
 import extra/data_table/grid
+import ../copier { Copier }
 import ../player
 import ../rules/attempts { Attempt, attempts_of }
 import ../rules/lesson { Lesson }
@@ -42,7 +44,8 @@ fn Row.of(attempt: Attempt) -> Row {
 
 // A grid draws only the rows that are in view, and is one stop for the Tab key.
 view AttemptList(search: Search) {
-  live rows = attempts_of(search).map(attempt => Row.of(attempt))
+  live attempts = attempts_of(search)
+  live rows = @attempts.map(attempt => Row.of(attempt))
   live columns =
     Column.all.map(column => data_table.column(column.name, column.heading, sortable: false))
 
@@ -54,11 +57,12 @@ view AttemptList(search: Search) {
     lane.bring_into_view(search.method)
   }
 
-  <div class="method-{search.method.name}">
+  <div class="method-{search.method.name}" role="group" aria-label={methods.title(search.method)}>
     <header>
       <h3>{methods.title(search.method)}</h3>
       <span class="count">{@rows.size.with_noun("attempt", "attempts")}</span>
     </header>
+    <CopyButton attempts={@attempts}/>
     <grid.Grid
       class="rows"
       table={@table}
@@ -77,5 +81,31 @@ view AttemptList(search: Search) {
         </button>
       }
     </grid.Grid>
+  </div>
+}
+
+view CopyButton(attempts: List<Attempt>) {
+  var notice = ""
+
+  action copy_attempts() {
+    restart if running
+
+    @notice = ""
+    if await Copier.write(trace.tab_separated(attempts)) is not :copied {
+      @notice = "The browser didn’t allow it."
+      return
+    }
+
+    // This fades, since the next copy may be another method's.
+    @notice = "Copied."
+    await sleep(5s)
+    @notice = ""
+  }
+
+  <div class="copying">
+    <button class="small" on.click={copy_attempts()}>
+      <Icon name={icons.clipboard_copy}/>"Copy attempts"
+    </button>
+    <span role="status">{@notice}</span>
   </div>
 }

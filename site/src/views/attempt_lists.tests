@@ -60,7 +60,7 @@ test "in a list, Left doesn't step back out of the chapter" {
   expect progress(tab) == "Finished"
 }
 
-test "the longest lists are short to draw and to tab past, and their last row can be chosen" {
+test "the longest lists take little room and one Tab, and their last row can be copied and chosen" {
   set_time_limit(240s)
   kmp_table = each(KmpTable.prefix_function, KmpTable.knuth)
   tab = open_attempts(Sample { passage: "a".repeat(3001), word: "a".repeat(24), kmp_table })
@@ -72,6 +72,11 @@ test "the longest lists are short to draw and to tab past, and their last row ca
   expect rows(tab, :plain).last() == "2976 24 match always 1"
 
   tab.press_in("Attempts by Plain search", "tab")
+  tab.press("enter")
+  lines = (tab.copied() else panic("nothing was copied")).lines()
+  expect lines.size == 2978 and lines.last() == "2976\t1\tmatch\t24\t1"
+
+  tab.press("tab")
   expect tab.is_focused(kmp_list)
   tab.press("ctrl+end")
   expect rows(tab, :kmp).last() == "2976 1 match 24 1"
@@ -95,4 +100,31 @@ test "after scrolling, a slow click chooses the row under the pointer, even at t
     expect progress(tab) == "Step {position + 1} of 200"
     tab.press("e")
   }
+}
+
+test "Copy attempts copies the headings and that method's rows, and says so" {
+  kmp_table = each(KmpTable.prefix_function, KmpTable.knuth)
+  tab = open_attempts(Sample { passage: "bananana", word: "anana", kmp_table })
+  expect tab.texts(css(".copying button")) == List.filled(3, "Copy attempts")
+  tab.click(css(".method-kmp .copying button"))
+  expect tab.copied()
+    == "Position\tComparisons\tResult\tEntry\tShift\n"
+      + "0\t1\tfailed at 0\t0\t1\n"
+      + "1\t5\tmatch\t5\t2\n"
+      + "3\t2\tmatch\t5\t2\n"
+  expect shown(tab, :kmp, ".copying span") == "Copied."
+    and shown(tab, :plain, ".copying span") == ""
+}
+
+type RefusingCopier {}
+
+RefusingCopier is Copier {
+  fn write(self, _text: Str) -> Copier.write { :refused }
+}
+
+test "the page says when the browser won't copy" with Copier = RefusingCopier {} {
+  tab = open_attempts(short)
+  tab.click(css(".method-kmp .copying button"))
+  wait(1m)
+  expect shown(tab, :kmp, ".copying span") == "The browser didn’t allow it."
 }

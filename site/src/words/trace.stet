@@ -19,3 +19,13 @@ pub fn cell(attempt: Attempt, column: Column) -> Text {
     :shift => "{attempt.shift}"
   }
 }
+
+// No cell has a tab or a line break, since a letter that was one is now a space.
+pub fn tab_separated(attempts: [Attempt]) -> Text {
+  var lines = Column.all.map(column => column.heading).join("\t") + "\n"
+  for attempt in attempts {
+    lines += Column.all.map(column => cell(attempt, column)).join("\t") + "\n"
+  }
+
+  lines
+}

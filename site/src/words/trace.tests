@@ -67,3 +67,9 @@ test "any attempts are the textbook's" (
   (around, word) = (spell(noise).join(""), spell(typed[..each(1, 3, 5)]).join(""))
   check_attempts(Sample { passage: around + word + word + around, word, kmp_table })
 }
+
+test "a copy has an entry just as the table labels it" {
+  (letter, label) = each(("\t", "␣"), ("\n", "␣"), ("=", "="), (",", ","), ("\"", "\""))
+  horspool = Lesson("x{letter}", "{letter}y").searches[2]
+  expect tab_separated(attempts_of(horspool)).lines()[1..] == ["0\t1\tfailed at 1\t{label}\t1"]
+}
