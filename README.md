@@ -6,7 +6,7 @@ Paste a passage and a word, or pick an example. Then press Play, or step with th
 
 1. **Build the tables.** Each entry comes with a staircase of the shorter slides that it rules out.
 2. **Slide the word.** Each method makes one comparison at each step. Point at a gold dot, tap it or tab to it, to see the character that ruled that position out.
-3. **See what was read.** The passage is shaded by how often each character was read, above a table and a chart of the work. Click a character to find the step that settled its position.
+3. **See what was read.** Under a table and a chart of the work, the passage is shaded by how often each character was read. Click a character to find the step that settled its position. Each method's attempts come last.
 
 It's written in Stet, whose pages are experimental, and it has been tried only in Chromium. It has no server.
 

@@ -7,13 +7,13 @@ import ./shading { ShadeLegend, Shading }
 
 pub view Results(lesson: Lesson) {
   <div class="results">
-    <ShadeLegend/>
-    <div class="shadings">
-      for search in lesson.searches key search.method.name { <Shading search={search}/> }
-    </div>
     <div class="summary">
       <Scoreboard lesson={lesson}/>
       <Routes lesson={lesson}/>
+    </div>
+    <ShadeLegend/>
+    <div class="shadings">
+      for search in lesson.searches key search.method.name { <Shading search={search}/> }
     </div>
     <AttemptLists lesson={lesson}/>
   </div>

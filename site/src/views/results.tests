@@ -1,6 +1,7 @@
 import test_tabs { css }
-import ../model { samples }
+import ../model { Sample, samples }
 import ../reading { open_results }
+import ../rules/tables { KmpTable }
 
 with test_tabs
 
@@ -10,6 +11,21 @@ test "the scoreboard adds up each method's work" {
     == ["The passage has 7 characters, and 5 positions to try or skip."]
   expect tab.texts(css(".summary tbody tr > *")).chunks(5).map(row => row.join(" "))
     == ["Plain search 9 5 0 1", "Knuth–Morris–Pratt 7 3 2 1", "Boyer–Moore–Horspool 4 2 3 3"]
+}
+
+test "the longest passage's scoreboard has commas, and is seen without scrolling" {
+  set_time_limit(120s)
+  kmp_table = each(KmpTable.prefix_function, KmpTable.knuth)
+  tab = Sample { passage: "a".repeat(3001), word: "a".repeat(24), kmp_table }.open()
+  tab.click("See what was read")
+  expect tab.texts(css(".summary tbody tr")) == [
+    "Plain search 71,448 2,977 0 0",
+    "Knuth–Morris–Pratt 3,000 2,977 0 0",
+    "Boyer–Moore–Horspool 71,448 2,977 0 0",
+  ]
+
+  board = tab.bounding_box(css(".summary table"))
+  expect 0.0 < board.y and board.y + board.height < 800.0
 }
 
 test "the chart follows each method's reads" {
@@ -36,8 +52,7 @@ test "each sample's scoreboard and chart are the textbook's" {
       run.room() - tried,
       run.reads().count(count => count == 0),
     ]
-    expect cells[5 * row + 1..5 * row + 5].map(cell => cell.replace(",", ""))
-      == figures.map(figure => "{figure}")
+    expect cells[5 * row + 1..5 * row + 5] == figures.map(figure => figure.with_commas())
 
     var corners = List<Text>()
     for i, comparison in run.comparisons {

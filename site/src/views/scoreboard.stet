@@ -26,10 +26,12 @@ pub view Scoreboard(lesson: Lesson) {
     </hgroup>
     <data_table.Table table={@table} label="The work that each method did">
       view cell(score, field) {
-        if field == "method" {
-          <strong class="method-{score.method.name}">{methods.title(score.method)}</strong>
-        } else {
-          "{@table.cell_text(score, field)}"
+        match field {
+          "comparisons" => "{score.comparisons.with_commas()}"
+          "tried" => "{score.tried.with_commas()}"
+          "skipped" => "{score.skipped.with_commas()}"
+          "unread" => "{score.unread.with_commas()}"
+          else => <strong class="method-{score.method.name}">{methods.title(score.method)}</strong>
         }
       }
     </data_table.Table>
