@@ -28,7 +28,9 @@ p { margin: 0 }
 .pointed { outline: 2px dashed var(--ink); scroll-margin-block: var(--clear-of-bar) 8rem }
 .witness { background: var(--witness); color: var(--on-witness); font-weight: 700; box-shadow: 0 0 0 2px var(--ink) }
 
-.found { max-height: 3lh; overflow: auto; color: var(--same); font-size: 0.9rem; font-weight: 600 }
+.found { color: var(--same); font-size: 0.9rem; font-weight: 600 }
+details, summary { margin: 0; padding: 0; border: 0 }
+summary { color: inherit; font: inherit }
 
 .caption {
   box-sizing: content-box;

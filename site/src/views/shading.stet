@@ -39,7 +39,14 @@ pub view Shading(search: Search) {
       <p class="total">{@counts.sum().with_noun("read", "reads")}</p>
     </hgroup>
     <ShadedPassage search={search} counts={@counts}/>
-    <p class="found">{narration.list_matches(search)}</p>
+    if narration.list_more_matches(search) is some(more) {
+      <details class="found">
+        <summary>{narration.list_matches(search)}</summary>
+        <p>{more}</p>
+      </details>
+    } else {
+      <p class="found">{narration.list_matches(search)}</p>
+    }
     <Caption search={search} counts={@counts}/>
   </section>
 }

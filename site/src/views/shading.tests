@@ -41,6 +41,23 @@ test "all three list the same matches, overlapping ones too" {
   expect shown(tab, :horspool, ".matched") == "a n a n a a n a"
 }
 
+test "a long list of matches says how many more there are, and opens to show them" {
+  set_time_limit(120s)
+  count = each(20, 21, 1100)
+  tab = model.Sample { passage: "a".repeat(count), word: "a" }.open()
+  tab.click("See what was read")
+  positions = List.filled_by(count, position => "{position}")
+  first = "{count.with_commas()} matches, at {positions[..20].join(", ")}"
+  if count == 20 {
+    expect shown(tab, :kmp, ".found") == first and tab.count(css("summary")) == 0
+    return
+  }
+
+  expect shown(tab, :kmp, ".found") == "{first} and {(count - 20).with_commas()} more…"
+  tab.click(css(".method-kmp summary"))
+  expect shown(tab, :kmp, ".found p") == positions[20..].join(", ")
+}
+
 test "a word that isn't there has no matches" {
   tab = open_results("bananas", "nab")
   expect tab.texts(css(".shading .found")) == List.filled(3, "No matches")

@@ -65,8 +65,21 @@ fn how_often(reads: Int) -> Text {
   }
 }
 
+// This many take about three lines.
+const matches_listed_first = 20
+
 pub fn list_matches(search: Search) -> Text {
   if search.matches.is_empty() { return "No matches" }
-  positions = search.matches.map(start => "{start}").join(", ")
-  "{search.matches.size.with_noun("match", "matches")}, at {positions}"
+  first = search.matches[..min(search.matches.size, matches_listed_first)]
+  listed = "{search.matches.size.with_noun("match", "matches")}, at {list_positions(first)}"
+  more = search.matches.size - first.size
+  if more == 0 { listed } else { "{listed} and {more.with_commas()} more…" }
 }
+
+// Those that `list_matches` leaves out, if there are any.
+pub fn list_more_matches(search: Search) -> Text? {
+  if search.matches.size <= matches_listed_first { return none }
+  list_positions(search.matches[matches_listed_first..])
+}
+
+fn list_positions(positions: [Int]) -> Text { positions.map(position => "{position}").join(", ") }
