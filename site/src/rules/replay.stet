@@ -140,3 +140,9 @@ pub fn is_in_match(search: Search, position: Int) -> Bool {
   begun = search.matches.partition_point(start => start <= position)
   begun > 0 and position < search.matches[begun - 1] + search.word.size
 }
+
+pub fn begins_match(search: Search, position: Int) -> Bool {
+  claim result == search.matches.has(position)
+
+  search.matches.get(search.matches.partition_point(start => start < position)) == position
+}

@@ -24,6 +24,10 @@ p { margin: 0 }
 .shade-many { background: light-dark(#701c3a, #ffd9a8); color: var(--sheet) }
 
 .matched { border-bottom: 3px solid var(--same) }
+
+/* The wedge has a pale edge, so that it shows on the darkest shade. */
+.begins { background-image: linear-gradient(45deg, var(--same) 0.28em, var(--sheet) 0 0.35em, transparent 0) }
+
 .pointed, .witness { position: relative; border-radius: 2px }
 .pointed { outline: 2px dashed var(--ink); scroll-margin-block: var(--clear-of-bar) 8rem }
 .witness { background: var(--witness); color: var(--on-witness); font-weight: 700; box-shadow: 0 0 0 2px var(--ink) }
@@ -51,4 +55,5 @@ small { color: var(--faint); font-size: inherit }
 
 .legend { display: flex; flex-wrap: wrap; gap: 0.2rem 0.7rem; align-items: baseline; color: var(--faint); font-size: 0.82rem }
 .legend ul { display: flex; margin: 0; padding: 0; overflow: hidden; border-radius: 4px; background: var(--sheet); color: var(--ink); list-style: none }
+.legend .begins { padding-left: 0.7em }
 .legend li { margin: 0; padding: 0 0.6rem }

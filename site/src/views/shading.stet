@@ -82,6 +82,7 @@ view ShadedPassage(search: Search, counts: List<Int>) {
         id={if @pointed == position { "pointed" } else { none }}
         class="shade-{shade_of(counts[position]).name}"
         class.matched={replay.is_in_match(search, position)}
+        class.begins={replay.begins_match(search, position)}
         class.pointed={@pointed == position}
         class.witness={@witness == position}
         on.pointermove={player.hover(spot(position))}
@@ -124,5 +125,6 @@ pub view ShadeLegend() {
       for shade in Shade.all { <li class="shade-{shade.name}">{shade.label}</li> }
     </ul>
     <span class="matched">"Part of a match"</span>
+    <span class="matched begins">"A match begins"</span>
   </div>
 }

@@ -41,6 +41,18 @@ test "all three list the same matches, overlapping ones too" {
   expect shown(tab, :horspool, ".matched") == "a n a n a a n a"
 }
 
+test "each of two overlapping matches is marked where it begins" {
+  tab = reading.open_with("bananana", "anana")
+  tab.type("KMP table", each("Prefix function", "Knuth’s"))
+  tab.click("See what was read")
+  expect tab.count(css(".passage .begins")) == 6
+  for method in Method.all {
+    for position in [1, 3] {
+      expect tab.count(css("{character(method, position)}.begins")) == 1
+    }
+  }
+}
+
 test "a long list of matches says how many more there are, and opens to show them" {
   set_time_limit(120s)
   count = each(20, 21, 1100)
@@ -131,6 +143,7 @@ test "each sample's characters are shaded and underlined as the textbook reads t
         == letters_where(run, position => least <= counts[position] <= most)
     }
 
+    expect drawn_with(tab, run, "begins") == letters_where(run, position => matches.has(position))
     expect drawn_with(tab, run, "matched")
       == letters_where(run, position => matches.any(start => 0 <= position - start < run.word.size))
   }
