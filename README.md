@@ -81,6 +81,7 @@ It's checked at run time that the views ask only for steps and slides that exist
 - A read is a comparison. Horspool's look in its table is free, since it has already compared that character.
 - Every method stops once the word no longer fits, so even KMP may leave the last few characters unread.
 - In the shading, a green wedge marks where each match begins, since overlapping ones share an underline. A list of matches gives the first 20, says how many more there are, and opens to show them.
+- Where a tape's tiles are too narrow for their position numbers, only every fifth has one.
 - Playing waits while you point at a skip. Changing the passage or the word starts the lesson over. A reload keeps both, and starts over too.
 - Picking an example sets your own passage aside, with its word, under a button beside the examples. A word that you tried on an example's passage isn't kept.
 - Passages don't outlast the tab. Closing it forgets them, and the choice of table.

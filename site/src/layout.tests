@@ -1,5 +1,6 @@
 // The drawings make their point by lining things up, so these tests measure them in Chromium.
 import test_tabs { BrowserTab, css, wait }
+import ./model { Sample }
 import ./reading { open_at_step, open_with }
 
 with test_tabs
@@ -79,4 +80,30 @@ test "at any width, the tapes stay still while a skip is explained" {
       expect sentence.x + sentence.width <= table.x or sentence.y + sentence.height <= table.y
     }
   }
+}
+
+test "on a phone, the position numbers are big enough to read, apart, and over their characters" {
+  set_time_limit(120s)
+  (word_size, text_size, spacing) = each((24, 60, 5), (24, 3000, 5), (4, 3000, 5), (4, 1000, 1))
+  tab = Sample { passage: "-".repeat(text_size), word: "a".repeat(word_size) }.open()
+  tab.resize(360, 740)
+  reading.go_to_step(tab, text_size - word_size)
+  wait(1s)
+  labels = css(".method-plain .index span")
+  numbers = tab.texts(labels).map(label => label.to_int() else panic("a label is a number"))
+  boxes = tab.bounding_boxes(labels)
+  expect numbers.size >= 6
+  for i in 1..numbers.size {
+    expect numbers[i] == numbers[i - 1] + spacing
+      and boxes[i - 1].x + boxes[i - 1].width < boxes[i].x
+    expect boxes[i].width >= 5.5 * F64("{numbers[i]}".size)
+  }
+
+  first = reading.drawn_at(tab, :plain, ".column:first-child") else panic("the tape has no columns")
+  tile = ".method-plain .column:nth-child({numbers[0] - first + 1}) .tile"
+  expect is_near(boxes[0].x + boxes[0].width / 2.0, middle(tab, tile))
+
+  // A tile stays in line whether it has a number or not.
+  tiles = tab.bounding_boxes(css(".method-plain .column .tile"))
+  expect tiles.all(box => is_near(box.y, boxes[0].y + boxes[0].height))
 }

@@ -20,7 +20,18 @@
   text-align: center;
 }
 
-.index { display: block; color: var(--faint); font-size: calc(var(--cell) * 0.32); line-height: 0.75rem }
+.index { container: index / inline-size; display: flex; justify-content: center; height: 0.75rem; color: var(--faint); font-size: calc(var(--cell) * 0.32); line-height: 0.75rem; white-space: nowrap }
+
+/* Numbers stop shrinking with the tiles. Once they would touch, only every fifth is shown. */
+@container index (width < 1.6rem) {
+  .index span { font-size: 0.6rem }
+  .four-digits .minor { display: none }
+}
+
+@container index (width < 1.2rem) {
+  .index span { font-size: 0.7rem }
+  .minor { display: none }
+}
 
 .tile {
   display: block;

@@ -10,7 +10,10 @@ pub view Tape(search: Search, now: Snapshot, skip: Skip?, left: Int, columns: In
   live marks = replay.marks(search, now)
   live is_comparing = skip is none and not now.is_done
 
-  <div class="tape" style.--columns={columns}>
+  // If there's room for only every fifth number, the character to blame has one of them.
+  live numbered = skip?.witness else 0
+
+  <div class="tape" class.four-digits={search.text.size > 1000} style.--columns={columns}>
     <div class="reel" style.--left={left}>
       // A screenful is drawn on each side too, so that there's no gap while the view moves.
       for position in max(left - columns, 0)..min(left + 2 * columns, search.text.size) {
@@ -25,7 +28,9 @@ pub view Tape(search: Search, now: Snapshot, skip: Skip?, left: Int, columns: In
             <Jump shift={shift} is_latest={position == (skip?.from else now.step.start)}/>
           }
           <span class="dot dot-{fate_name(fate)}"></span>
-          <span class="index">"{position}"</span>
+          <span class="index">
+            <span class.minor={(position - @numbered) % 5 != 0}>"{position}"</span>
+          </span>
           <Tile
             letter={search.text[position]}
             mark={if @is_comparing { @marks.get(position - now.step.start) } else { none }}
