@@ -182,6 +182,13 @@ test "in any window, an attempt is in sight as the keyboard goes to it, and then
     expect is_in_sight(tab, ".method-kmp .is-current", F64(height))
   }
 
+  // The page is scrolled on, until the bar would cover that row.
+  tab.scroll_by(css("footer p"), 0.0, 2000.0)
+  wait(1s)
+  tab.press("up")
+  wait(200ms)
+  expect is_in_sight(tab, ".method-kmp .is-current", F64(height))
+
   expect not tab.overflows_horizontally(css(".attempts td"))
   tab.press("enter")
   expect is_in_sight(tab, ".lane.method-kmp", F64(height))

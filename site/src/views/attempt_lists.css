@@ -5,14 +5,15 @@ h3 { margin: 0; color: var(--method); font: 600 1.1rem var(--font-heading) }
 .copying { display: flex; gap: 0.6rem; align-items: center; margin-bottom: 0.5rem; font-size: 0.82rem }
 .copying button { flex: none; border: 1px solid var(--rule) }
 
-.rows { max-height: min(22rem, 55vh); margin: 0; padding: 0; border: 1px solid var(--rule); border-radius: 6px; isolation: isolate }
+/* A long list ends partway through a row, to show that there are more. */
+.rows { max-height: min(22.7rem, 55vh); margin: 0; padding: 0; border: 1px solid var(--rule); border-radius: 6px; isolation: isolate }
 .rows :global(table) { min-width: 19rem }
 .rows :global(:is(th, td)) { height: 1.9rem; padding: 0; font-size: 0.8rem; font-variant-numeric: tabular-nums }
 .rows :global(th) { width: 18%; padding-left: 0.35rem; background: var(--tile); font-size: 0.72rem }
 .rows :global(th:is(:nth-child(2), :nth-child(3))) { width: 27% }
 .rows :global(th:nth-child(4)) { width: 16% }
 .rows :global(th:nth-child(5)) { width: 12% }
-.rows :global(td) { background: var(--sheet) }
+.rows :global(td) { background: var(--sheet); scroll-margin-top: var(--clear-of-bar) }
 .rows:not(:focus-within) :global(.is-current) { outline: none; box-shadow: none }
 
 .rows :global(tr:hover td), .rows:focus-within :global(tr:has(.is-current) td) {

@@ -88,7 +88,7 @@ test "after scrolling, a slow click chooses the row under the pointer, even at t
   set_time_limit(120s)
   tab = open_attempts(Sample { passage: "-".repeat(200), word: "a" })
   list = css(".method-kmp .rows")
-  for y in [36.0, 150.0, 346.0] {
+  for y in [36.0, 150.0, 357.0] {
     tab.scroll_by(list, 0.0, 2000.0)
     wait(1s)
     tab.point_at(list, 120.0, y)

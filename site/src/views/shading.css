@@ -35,6 +35,7 @@ p { margin: 0 }
 .found { color: var(--same); font-size: 0.9rem; font-weight: 600 }
 details, summary { margin: 0; padding: 0; border: 0 }
 summary { color: inherit; font: inherit }
+summary::after { flex: none }
 
 .caption {
   box-sizing: content-box;
