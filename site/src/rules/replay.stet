@@ -118,6 +118,11 @@ pub fn skip_at(search: Search, position: Int) -> Skip? {
       and skip.from < position < skip.from + search.table[skip.entry].shift
   }
 
+  // KMP blames the leftmost character that differs, with either table.
+  claim if search.method == :kmp and result is some(skip) {
+    every at in position..skip.witness { search.text[at] == search.word[at - position] }
+  }
+
   // The search really made that jump, and had read the witness by then.
   claim if result is some(skip) {
     any index, step in search.steps {

@@ -49,11 +49,15 @@ pub fn is_clash(word: [Letter], clue: Clue, slide: Int, offset: Int) -> Bool {
   }
 }
 
-// Every slide shorter than the entry's shift has a clash, and the shift itself has none.
+// Every slide shorter than the entry's shift has a clash, and the shift itself has none. The clash
+// that's blamed is the leftmost, so a matched letter comes before the one that failed.
 pub spec fn is_shortest_slide(word: [Letter], entry: Entry) -> Bool {
   1 <= entry.shift <= max(word.size, 1)
     and entry.clashes.size == entry.shift - 1
     and (every i, offset in entry.clashes { is_clash(word, entry.clue, i + 1, offset) })
+    and (every i, offset in entry.clashes {
+      every earlier in 0..offset { not is_clash(word, entry.clue, i + 1, earlier) }
+    })
     and every offset in 0..word.size { not is_clash(word, entry.clue, entry.shift, offset) }
 }
 
@@ -101,7 +105,16 @@ fn clues_for(method: Method, kmp_table: KmpTable, word: [Letter]) -> List<Clue> 
   var clues = List<Clue>()
   match method {
     :plain => clues.push(:nothing)
-    :kmp => for count in 0..word.size + 1 { clues.push(kmp_clue(kmp_table, word, count)) }
+    :kmp => for count in 0..word.size + 1 {
+      invariant every clue: Clue {
+        clues.has(clue)
+          == (can_arise(method, kmp_table, word, clue)
+            and clue.matched_count() is some(earlier)
+            and earlier < count)
+      }
+
+      clues.push(kmp_clue(kmp_table, word, count))
+    }
     :horspool => {
       clues.push(:ends_on_other)
       for i in 0..word.size - 1 {
