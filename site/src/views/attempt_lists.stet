@@ -74,7 +74,7 @@ view AttemptList(search: Search) {
         <button
           class="plain"
           tabindex="-1"
-          on.mousedown.prevent={event.stop_propagation()}
+          on.mousedown={event.stop_propagation()}
           on.click={choose(row)}
         >
           {@table.cell_text(row, field)}

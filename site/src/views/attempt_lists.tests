@@ -54,6 +54,15 @@ test "the keyboard can choose every row, and then step on from there" {
   }
 }
 
+test "after a click or a tap on a row, the arrows step on, even if a field had the focus" {
+  tab = open_attempts(short)
+  tab.focus("Passage")
+  row = css(".method-kmp tbody tr:nth-of-type(3)")
+  if each(true, false) { tab.click(row) } else { tab.tap(row) }
+  tab.press("right")
+  expect progress(tab) == "Step 7 of 14"
+}
+
 test "in a list, Left doesn't step back out of the chapter" {
   tab = open_attempts(short)
   for key in ["left", "right", "left"] { tab.press_in(kmp_list, key) }
