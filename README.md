@@ -28,21 +28,22 @@ It's written in Stet, whose pages are experimental, and it has been tried only i
 **Attempts,** in the last chapter, has a row for each position where a method's word stood, in order.
 
 - A row gives the position, the comparisons made there, the result, the table's entry and its shift. Characters that KMP kept aren't comparisons, "failed at" names a position in the passage, and the last row has a shift too.
-- Choosing a row goes to that attempt's first comparison, paused, with its lane in sight.
-- Copy attempts copies the five headings and every row, with tabs between cells, a line break after each line and no commas in numbers. The page says whether the browser allowed it.
+- Choosing a row goes to that attempt's first comparison, paused, with its lane in sight. Each list scrolls by itself and is one stop for Tab. In it, the arrows, Page Up, Page Down, Ctrl+Home and Ctrl+End move, and Enter chooses.
+- Copy attempts copies the five headings and every row, with tabs between cells, a line break after each line and no commas in numbers. The page says whether the browser allowed it. An entry is copied just as it's labeled, so a spreadsheet may misread Horspool's `"` or `=`.
 
 ## The rules, and what's proved
 
-Each search is run once and recorded, and the page replays that record. These are proved of the record and of the values that the views are given, for every passage and every word that isn't empty.
+Each search is run once and recorded, and the page replays that record. These are proved of the record and of the values that the views are given, for every passage, every word that isn't empty, and either KMP table.
 
 | Rule | In site/src/rules |
 |-|-|
 | **Matches.** All three methods report the same ones, which are exactly the places where the word occurs, overlapping ones included. | lesson.stet, search.stet |
 | Every character of a match has been compared by the time that it's reported. | search.stet |
-| The matches so far are those that the steps so far have completed, and by a search's last step that's all of them. The characters to underline are exactly those inside a match. | replay.stet |
+| The matches so far are those that the steps so far have completed, and by a search's last step that's all of them. The characters to underline are exactly those inside a match, and those to mark are exactly where one begins. | replay.stet |
 | **Jumps.** None passes over a real match. | search.stet |
 | The word only moves by the shift in an entry of that method's table, and only by an entry that applies to the passage there. | search.stet, steps.stet |
 | Each entry's shift is the one that the textbook defines. Every shorter slide is ruled out by a character, wherever that entry applies, and that's the one that its staircase marks. | tables.stet, steps.stet, staircase.stet |
+| KMP's table is the one that the lesson was asked for. A slide blames the leftmost character that rules it out, and so does a position that KMP skipped. | lesson.stet, tables.stet, replay.stet |
 | A lane's jumps are exactly those that its steps so far have made, each with its entry's shift. | replay.stet |
 | **Skips.** The skipped positions are exactly those where the word fits and never stood. Each has a character to blame, which differs from the one that the word would need, and which the search had read before it jumped. | verdicts.stet, replay.stet |
 | A position becomes tried, matched or skipped at the step that moves the word off it or over it. The next skip is the first step to come that jumps over a position. | verdicts.stet, replay.stet |
@@ -51,6 +52,8 @@ Each search is run once and recorded, and the page replays that record. These ar
 | A lesson has a frame for every entry and every comparison of every method. Stepping goes through them one at a time and misses none, and a step back undoes a step. | lesson.stet |
 | The scoreboard's totals are the numbers of positions where the word stood, of positions that were skipped, and of characters that were never compared. | summary.stet |
 | Each character's count of reads is the number of comparisons made on it, and those counts add up to the number of steps. | reads.stet |
+| **Attempts.** There's one for each position where the word stood, and no others. Their comparisons add up to the search's count, each position is the one before plus its shift, and those that matched are the matches. | attempts.stet |
+| An attempt counts just the comparisons made at its position, and knows the first of them. Its result, entry and shift are those of the last. | attempts.stet |
 | **Any input.** Every word that's within the limit and fits the part of the passage that's searched gets a lesson, which is marked as cut short exactly if some of the passage isn't searched. | lesson.stet |
 | A search always ends without a panic, and KMP makes at most twice as many comparisons as the passage has characters. | search.stet |
 | **Your passage.** Setting one aside keeps it, and all those that were set aside before. That the buttons do so, and that it's saved, is only tested. | queries.stet |
@@ -59,13 +62,17 @@ The proofs begin once what's typed has been split into characters, and stop befo
 
 ## What's only tested
 
-- That the page shows those values. The tests have separate textbook searches (rules/textbook.tests), and work out from them what the page ought to show (model.tests).
+- That the page shows those values. The tests have separate textbook searches (rules/textbook.tests), and work out from them what the page ought to show (model.tests). The first three of these are done with each KMP table.
   - The lanes' tables, counts, arcs, dots, marks and sentences are read back at every step of six short lessons. They're also read in the middle and at the end of each search, on every example and on a passage of over 1,300 characters with a word of 24.
-  - On those examples and that passage, so are the match positions, shading, scoreboard and chart. The sentence for each of their comparisons and positions is compared too, without a page.
+  - On those examples and that passage, so are the match positions, shading, scoreboard and chart. The sentence for each of their comparisons and positions is compared too, without a page, and so are the cells of each attempt.
   - Two long words' tables are read back entry by entry, with their staircases and explanations.
-  - Chromium measures that the drawings line up, even at the longest shift, and that explaining a skip moves no tape.
-  - In three sizes of window, with a passage that's taller than each, Chromium checks that a mouse can get to See that step, and that a character, lane or skip is in sight once the keyboard goes to it.
+  - One short lesson's attempts are all read back and chosen. In the longest lists, the last row is read, copied and chosen.
+  - Chromium measures that the drawings line up, even at the longest shift, that explaining a skip moves no tape, and that a phone's position numbers are large enough and apart.
+  - In three sizes of window, with a passage that's taller than each, Chromium checks that a mouse can get to See that step, and that a character, lane, skip or attempt is in sight once the keyboard goes to it.
 - That a table's entries are in the textbook's order.
+- The row for π or next, and the failed character's tile at the top of Knuth's staircase.
+- That the choice of table reaches the lesson, and is kept.
+- What Copy attempts copies. A browser's refusal is only tested with a fake, by way of copier.stet.
 - Which letters are marked as the same or as kept.
 - Splitting what's typed into characters, ignoring case, the limits, and that each control makes the move that it names.
 
@@ -90,8 +97,9 @@ It's checked at run time that the views ask only for steps and slides that exist
 
 In site/src, rules/ has the searches and their claims, words/ has the sentences, and views/ draws them. The shared state is in setup.stet and player.stet.
 
-The page uses Stet's look, icons, tabs, tooltips and shortcuts, and extra/data_table for the scoreboard. It leaves these:
+The page uses Stet's look, icons, tabs, tooltips and shortcuts, extra/data_table for the scoreboard, and its grid for the attempts. It leaves these:
 
 - extra/data_table for the skip tables, which are strips of cells in a fixed order that have to fit beside a lane.
+- extra/data_table/clipboard_text for Copy attempts, since it would put a ' before an entry such as `=`.
 - Tooltips for a skipped position, since one would cover the letters that it's about.
 - extra/zoomable for the tapes, which follow the word along one axis and draw only the part that's near the view.
