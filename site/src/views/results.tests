@@ -26,6 +26,10 @@ test "the longest passage's scoreboard has commas, and is seen without scrolling
 
   board = tab.bounding_box(css(".summary table"))
   expect 0.0 < board.y and board.y + board.height < 800.0
+  for width in [901, 1024] {
+    tab.resize(width, 800)
+    expect not tab.overflows_horizontally(css(".summary .data-table"))
+  }
 }
 
 test "the chart follows each method's reads" {
