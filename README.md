@@ -31,6 +31,18 @@ It's written in Stet, whose pages are experimental, and it has been tried only i
 - Choosing a row goes to that attempt's first comparison, paused, with its lane in sight. Each list scrolls by itself and is one stop for Tab. In it, the arrows, Page Up, Page Down, Ctrl+Home and Ctrl+End move, and Enter chooses.
 - Copy attempts copies the five headings and every row, with tabs between cells, a line break after each line and no commas in numbers. The page says whether the browser allowed it. An entry is copied just as it's labeled, so a spreadsheet may misread Horspool's `"` or `=`.
 
+## Trying your own shift
+
+In "Slide the word", each shift in Horspool's table is a field. Click it, tap it or tab to it, and type. Enter takes the number, and Escape or leaving the cell keeps the old one. Typing there sets off no shortcut.
+
+- **A shift is a whole number from 1 to the book's.** Anything else is refused with a sentence that says why, and everything stays as it was.
+- **One that's longer than the book's is refused** because no jump may pass over a match. That holds even if it would miss nothing in this passage: it would in another, and a changed shift stays while the passage is edited.
+- Once a shift has changed, Horspool's search is run again, and the lesson goes to step 1, paused. Its lane, skips, scoreboard row, chart, shading, attempts and copy all follow. Entering the number that's already there changes nothing, not even the step.
+- Any number of entries can be changed. The plain search and KMP are left alone, and "Build the tables" still works out the book's shifts.
+- A changed entry says "yours", and shows the book's shift too. Typing the book's number removes the mark.
+- While any entry is changed, the lane has a button, "Book's shifts", which puts them all back and goes to step 1, paused. The scoreboard says that Horspool used your shifts, and how many comparisons it makes with the book's.
+- Changed shifts stay while the passage is edited, when the KMP table is switched, and through Start over. Changing the word or Ignore case, picking an example or "Your passage" (even the one that's already picked), or reloading puts the book's back.
+
 ## The rules, and what's proved
 
 Each search is run once and recorded, and the page replays that record. These are proved of the record and of the values that the views are given, for every passage, every word that isn't empty, and either KMP table.
