@@ -1,7 +1,8 @@
 // A lesson is the three searches for one word in one passage, laid out as a row of frames. Each
 // frame adds one entry to the tables, or one comparison to each search that hasn't finished.
 import ./letters { Letter }
-import ./search { Search }
+import ./search { Search, has_shifts }
+import ./shifts { OwnShifts }
 import ./tables { KmpTable, Method }
 
 // The word has to fit on the screen twice over, and the passage is drawn in full three times.
@@ -29,6 +30,7 @@ pub fn Lesson.new(
   typed_word: Str,
   ignores_case: Bool = false,
   kmp_table: KmpTable = :prefix_function,
+  own_shifts: OwnShifts = Map(),
 ) -> Lesson {
   // One letter past each limit is enough to tell that it was passed.
   spec passage_letters = letters.split(passage, ignores_case: ignores_case, limit: max_passage + 1)
@@ -44,6 +46,13 @@ pub fn Lesson.new(
   // It uses the table that was chosen.
   claim if succeeds {
     every search in result.searches { search.kmp_table == kmp_table }
+  }
+
+  // Horspool uses the student's shifts.
+  claim if succeeds {
+    every search in result.searches {
+      if search.method == :horspool { has_shifts(search, own_shifts) }
+    }
   }
 
   // It says so whenever some of the passage isn't searched.
@@ -63,7 +72,7 @@ pub fn Lesson.new(
   searches: List<Search> = [
     Search(:plain, text, word, kmp_table: kmp_table),
     Search(:kmp, text, word, kmp_table: kmp_table),
-    Search(:horspool, text, word, kmp_table: kmp_table),
+    Search(:horspool, text, word, kmp_table: kmp_table, own_shifts: own_shifts),
   ]
   Lesson { text, word, is_cut_short, searches }
 }

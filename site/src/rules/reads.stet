@@ -1,7 +1,7 @@
 // Which letters of the passage a search has read. Each comparison reads one.
 import ./letters { Letter }
 import ./steps { Place, Step, advance, compare, first_agreed, is_honest, is_justified }
-import ./tables { Entry, KmpTable, Method, is_table_for }
+import ./tables { Entry, KmpTable, Method, is_safe_table }
 
 // How many times each letter was read. This is what the shading shows.
 pub fn tally(made: [Step], letter_count: Size) -> List<Int> {
@@ -49,7 +49,7 @@ pub proof fn after_step(
   word: [Letter],
   table: [Entry],
 ) {
-  require is_table_for(method, kmp_table, word, table) and is_justified(place, method, text, word)
+  require is_safe_table(method, kmp_table, word, table) and is_justified(place, method, text, word)
   require place.start + word.size <= text.size
     and step == compare(method, kmp_table, text, word, table, place)
   require every earlier in made { is_honest(earlier, text, word, table) }

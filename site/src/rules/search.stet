@@ -3,22 +3,30 @@
 import ./letters { Letter }
 import ./occurrences
 import ./reads { has_read_agreed, has_read_clashes, has_read_match }
+import ./shifts { OwnShifts }
 import ./steps {
   Place, Step, advance, compare, completed_by, is_honest, is_in_order, is_justified, jump_is_safe,
   skips_no_match, start_after,
 }
-import ./tables { Entry, KmpTable, Method, is_table_for }
+import ./tables { Entry, KmpTable, Method, is_safe_table, is_table_for }
 
+// The word moves by `table`, which is `book_table` with any shifts of the student's.
 pub type Search {
   pub readonly method: Method,
   pub readonly kmp_table: KmpTable,
   pub readonly text: List<Letter>,
   pub readonly word: List<Letter>,
+  pub readonly book_table: List<Entry>,
   pub readonly table: List<Entry>,
   pub readonly steps: List<Step>,
   pub readonly matches: List<Int>,
 }
-  claim is_table_for(@method, @kmp_table, @word, @table)
+  claim is_table_for(@method, @kmp_table, @word, @book_table)
+  claim is_safe_table(@method, @kmp_table, @word, @table)
+  // The two have the same entries in the same order, and only Horspool's shifts can differ.
+  claim @table.size == @book_table.size
+    and every i, entry in @table { entry.clue == @book_table[i].clue }
+  claim @method == :horspool or @table == @book_table
   claim every step in @steps { is_honest(step, @text, @word, @table) }
   // The matches are all the places where the word occurs, in order, even those that overlap.
   claim @matches == occurrences.before(@text, @word, @text.size)
@@ -43,15 +51,20 @@ pub fn Search.new(
   text: [Letter],
   word: [Letter],
   kmp_table: KmpTable = :prefix_function,
+  own_shifts: OwnShifts = Map(),
 ) -> Search {
   require word.size > 0
+  require method == :horspool or own_shifts.is_empty()
+  require shifts.are_usable(own_shifts, tables.build(method, kmp_table, word))
   claim result.method == method and result.text == text and result.word == word
-  claim result.kmp_table == kmp_table
+  claim result.kmp_table == kmp_table and has_shifts(result, own_shifts)
+  claim if own_shifts.is_empty() { result.table == result.book_table }
   claim if method == :kmp { result.steps.size <= 2 * text.size }
   claim never panics
   claim terminates
 
-  table = tables.build(method, kmp_table, word)
+  book_table = tables.build(method, kmp_table, word)
+  table = book_table.map(book => shifts.apply(own_shifts, book))
   var made = List<Step>(), matches = List<Int>()
   var place = Place { start: 0, agreed: 0 }
   while place.start + word.size <= text.size {
@@ -103,7 +116,14 @@ pub fn Search.new(
   }
 
   proof occurrences.none_between(text, word, place.start, text.size)
-  Search { method, kmp_table, text, word, table, steps: made, matches }
+  Search { method, kmp_table, text, word, book_table, table, steps: made, matches }
+}
+
+// Each shift is the student's if they gave one, and otherwise the book's.
+pub spec fn has_shifts(search: Search, own_shifts: OwnShifts) -> Bool {
+  every i, book in search.book_table {
+    search.table[i].shift == (own_shifts.get(book.clue) else book.shift)
+  }
 }
 
 // The word never moves back, so no later step stands before the place where a jump lands.

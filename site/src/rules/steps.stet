@@ -2,7 +2,7 @@
 // in their tables.
 import ./letters { Letter }
 import ./occurrences { occurs_at, rules_out }
-import ./tables { Clue, Entry, KmpTable, Method, is_shortest_slide, is_table_for, kmp_clue }
+import ./tables { Clue, Entry, KmpTable, Method, is_safe_slide, is_safe_table, kmp_clue }
 
 // The word stands at `start`, and its letter at `offset` is compared. If that ends the attempt,
 // `entry` is the index of the table's entry that says how far the word jumps.
@@ -120,7 +120,7 @@ pub fn compare(
   table: [Entry],
   place: Place,
 ) -> Step {
-  proved require is_table_for(method, kmp_table, word, table)
+  proved require is_safe_table(method, kmp_table, word, table)
     and is_justified(place, method, text, word)
   proved require place.start + word.size <= text.size
   claim result.start == place.start and is_honest(result, text, word, table)
@@ -155,7 +155,7 @@ pub fn advance(place: Place, step: Step, table: [Entry]) -> Place {
 // rules out one of the positions jumped over.
 pub proof fn jump_is_safe(text: [Letter], word: [Letter], start: Int, entry: Entry) {
   require 0 <= start < start + word.size <= text.size
-  require is_shortest_slide(word, entry) and is_true_at(entry.clue, text, word, start)
+  require is_safe_slide(word, entry) and is_true_at(entry.clue, text, word, start)
   claim every skipped in start + 1..start + entry.shift {
     rules_out(text, word, skipped, start + entry.clashes[skipped - start - 1])
       and not occurs_at(text, word, skipped)

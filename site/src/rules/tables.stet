@@ -49,15 +49,20 @@ pub fn is_clash(word: [Letter], clue: Clue, slide: Int, offset: Int) -> Bool {
   }
 }
 
-// Every slide shorter than the entry's shift has a clash, and the shift itself has none. The clash
-// that's blamed is the leftmost, so a matched letter comes before the one that failed.
-pub spec fn is_shortest_slide(word: [Letter], entry: Entry) -> Bool {
+// Every slide shorter than the entry's shift has a clash. The clash that's blamed is the leftmost,
+// so a matched letter comes before the one that failed.
+pub spec fn is_safe_slide(word: [Letter], entry: Entry) -> Bool {
   1 <= entry.shift <= max(word.size, 1)
     and entry.clashes.size == entry.shift - 1
     and (every i, offset in entry.clashes { is_clash(word, entry.clue, i + 1, offset) })
     and (every i, offset in entry.clashes {
       every earlier in 0..offset { not is_clash(word, entry.clue, i + 1, earlier) }
     })
+}
+
+// The shift itself has no clash, so no longer one would be safe.
+pub spec fn is_shortest_slide(word: [Letter], entry: Entry) -> Bool {
+  is_safe_slide(word, entry)
     and every offset in 0..word.size { not is_clash(word, entry.clue, entry.shift, offset) }
 }
 
@@ -127,21 +132,35 @@ fn clues_for(method: Method, kmp_table: KmpTable, word: [Letter]) -> List<Clue> 
   clues
 }
 
-// The table has a correct entry for each of the method's clues, and no others.
-pub spec fn is_table_for(
+// The table has a safe entry for each of the method's clues, and no others. Only Horspool may stop
+// short of the book's shift, since KMP relies on what agrees after the slide.
+pub spec fn is_safe_table(
   method: Method,
   kmp_table: KmpTable,
   word: [Letter],
   table: [Entry],
 ) -> Bool {
   (every entry in table {
-    can_arise(method, kmp_table, word, entry.clue) and is_shortest_slide(word, entry)
+    can_arise(method, kmp_table, word, entry.clue)
+      and is_safe_slide(word, entry)
+      and (method == :horspool or is_shortest_slide(word, entry))
   })
     and every clue: Clue {
       if can_arise(method, kmp_table, word, clue) {
         any entry in table { entry.clue == clue }
       }
     }
+}
+
+// Every entry is the book's.
+pub spec fn is_table_for(
+  method: Method,
+  kmp_table: KmpTable,
+  word: [Letter],
+  table: [Entry],
+) -> Bool {
+  is_safe_table(method, kmp_table, word, table)
+    and every entry in table { is_shortest_slide(word, entry) }
 }
 
 pub fn build(method: Method, kmp_table: KmpTable, word: [Letter]) -> List<Entry> {

@@ -85,8 +85,11 @@ pub fn knuth(text: [Text], word: [Text]) -> List<(Int, Int)> {
   compared
 }
 
-pub fn horspool(text: [Text], word: [Text]) -> List<(Int, Int)> {
-  shifts = bad_character_shifts(word)
+// `changed` has a student's shifts, each under its letter or under "other".
+pub fn horspool(text: [Text], word: [Text], changed: Map<Text, Int> = Map()) -> List<(Int, Int)> {
+  var shifts = bad_character_shifts(word)
+  for label, shift in changed { shifts[label] = shift }
+  other = changed.get("other") else word.size
   var compared = List<(Int, Int)>(), start = 0
   while start + word.size <= text.size {
     for j in reverse 0..word.size {
@@ -94,7 +97,7 @@ pub fn horspool(text: [Text], word: [Text]) -> List<(Int, Int)> {
       if text[start + j] != word[j] { break }
     }
 
-    start += (shifts.get(text[start + word.size - 1]) else word.size)
+    start += (shifts.get(text[start + word.size - 1]) else other)
   }
 
   compared
