@@ -3,6 +3,27 @@ import ./tables { Clue, Entry }
 
 pub type OwnShifts = Map<Clue, Int>
 
+pub type Refusal = blank | not_whole | too_short | too_long
+
+pub fn parse(typed: Str, book: Entry) -> Int {
+  // It takes every whole number from 1 to the book's shift, just as it's typed, and nothing else.
+  claim succeeds == (typed.trim().to_int() is some(number) and 1 <= number <= book.shift)
+  claim if succeeds { typed.trim().to_int() == result and is_usable(result, book) }
+
+  written = typed.trim()
+  shift = written.to_int() else {
+    if written.is_empty() { fail Refusal.blank }
+
+    // It may only have too many digits for an Int.
+    if written.bytes.all(byte => byte.is_digit()) { fail Refusal.too_long }
+    fail Refusal.not_whole
+  }
+
+  if shift < 1 { fail Refusal.too_short }
+  if shift > book.shift { fail Refusal.too_long }
+  shift
+}
+
 // With less the word would never get on, and with more it could pass over a match.
 fn is_usable(shift: Int, book: Entry) -> Bool { 1 <= shift <= book.shift }
 
