@@ -39,3 +39,16 @@ pub fn open_results(passage: Str, word: Str) -> BrowserTab {
   tab.click("See what was read")
   tab
 }
+
+pub fn enter_shift(tab: BrowserTab, label: Str, typed: Str) {
+  tab.type("Shift for {label}", typed)
+  tab.press("enter")
+}
+
+// The entries that match a selector in a lane's table. Horspool's shifts are in fields there.
+pub fn lane_entries(tab: BrowserTab, method: Method, selector: Str) -> Text {
+  if method != :horspool { return shown(tab, method, "{selector} > *") }
+  tab.texts(css(".method-horspool {selector} dt"))
+    .map(label => "{label} {tab.value("Shift for {label}")}")
+    .join(" ")
+}

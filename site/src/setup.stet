@@ -4,7 +4,8 @@ import ./examples
 import ./player
 import ./rules/lesson { Lesson, Problem }
 import ./rules/queries { Query }
-import ./rules/tables { KmpTable }
+import ./rules/shifts { OwnShifts }
+import ./rules/tables { Entry, KmpTable }
 
 pub type Prepared = ready(Lesson) | refused(Problem)
 
@@ -16,20 +17,32 @@ live saved_aside = storage.slot("aside", List<Query>(), area: :tab)
 // The choice of table isn't part of a query, since it stays when another one is picked.
 live saved_table = storage.slot("kmp_table", KmpTable.prefix_function, area: :tab)
 
+// These were checked against one word's table, so they have to go when the word changes.
+var own_shifts = OwnShifts()
+
 pub live query = @saved.value
 pub live aside = @saved_aside.value
 pub live kmp_table = @saved_table.value
-pub live prepared = prepare(@query, @kmp_table)
+pub live prepared = prepare(@query, @kmp_table, @own_shifts)
 
-fn prepare(asked: Query, chosen: KmpTable) -> Prepared {
+fn prepare(asked: Query, chosen: KmpTable, own: OwnShifts) -> Prepared {
   Query { passage, word, ignores_case } = asked
-  :ready(Lesson(passage, word, ignores_case: ignores_case, kmp_table: chosen) catch problem {
+  ready = Lesson(
+    passage,
+    word,
+    ignores_case: ignores_case,
+    kmp_table: chosen,
+    own_shifts: own,
+  ) catch problem {
     return :refused(problem)
-  })
+  }
+
+  :ready(ready)
 }
 
 pub fn ask(asked: Query) {
   player.rewind()
+  if asked.word != @query.word or asked.ignores_case != @query.ignores_case { @own_shifts.clear() }
   @saved.set(asked)
 }
 
@@ -42,5 +55,21 @@ pub fn choose_table(chosen: KmpTable) {
 pub fn switch_to(chosen: Query) {
   current = @query
   @saved_aside.change(kept => queries.set_aside(edit kept, current, examples.all))
+  @own_shifts.clear()
   ask(chosen)
+}
+
+// This fails with the reason, if the shift can't be used.
+pub fn change_shift(book: Entry, typed: Str) {
+  var wanted = copy @own_shifts
+  shifts.enter(edit wanted, book, typed)
+  search_with(wanted)
+}
+
+pub fn restore_shifts() { search_with(OwnShifts()) }
+
+fn search_with(wanted: OwnShifts) {
+  if wanted == @own_shifts { return }
+  player.go_to(:searching(1))
+  @own_shifts = wanted
 }

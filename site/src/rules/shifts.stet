@@ -5,11 +5,21 @@ pub type OwnShifts = Map<Clue, Int>
 
 pub type Refusal = blank | not_whole | too_short | too_long
 
-pub fn parse(typed: Str, book: Entry) -> Int {
-  // It takes every whole number from 1 to the book's shift, just as it's typed, and nothing else.
-  claim succeeds == (typed.trim().to_int() is some(number) and 1 <= number <= book.shift)
-  claim if succeeds { typed.trim().to_int() == result and is_usable(result, book) }
+// The book's own number takes the student's away.
+pub fn enter(edit own: OwnShifts, book: Entry, typed: Str) {
+  spec number = typed.trim().to_int()
 
+  // It takes every whole number from 1 to the book's shift, and nothing else.
+  claim succeeds == (number is some(whole) and 1 <= whole <= book.shift)
+  claim if fails { identical(own, old own) }
+  claim if succeeds { own.get(book.clue) == if number == book.shift { none } else { number } }
+  claim every clue: Clue { clue == book.clue or own.get(clue) == (old own).get(clue) }
+
+  shift = parse(typed, book)
+  if shift == book.shift { _ = own.swap_remove(book.clue) } else { own[book.clue] = shift }
+}
+
+fn parse(typed: Str, book: Entry) -> Int {
   written = typed.trim()
   shift = written.to_int() else {
     if written.is_empty() { fail Refusal.blank }

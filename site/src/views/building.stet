@@ -10,24 +10,24 @@ pub view Building(lesson: Lesson, entries: Int) {
   <div class="workshops">
     for search in lesson.searches key search.method.name {
       if search.method != :plain {
-        <Workshop search={search} filled={min(entries, search.table.size)}/>
+        <Workshop search={search} filled={min(entries, search.book_table.size)}/>
       }
     }
   </div>
 }
 
 view Workshop(search: Search, filled: Int) {
-  entry = search.table[filled - 1]
+  entry = search.book_table[filled - 1]
 
   <section class="panel workshop method-{search.method.name}">
     <hgroup>
       <div class="row">
         <h2>{methods.title(search.method)}</h2>
-        if filled == search.table.size { <span class="badge success">"Complete"</span> }
+        if filled == search.book_table.size { <span class="badge success">"Complete"</span> }
       </div>
       <p>{methods.idea(search.method)}</p>
     </hgroup>
-    <SkipTable search={search} filled={filled} current={filled - 1}/>
+    <SkipTable search={search} filled={filled} current={filled - 1} is_books={true}/>
     <p class="explanation" class.longer={search.method == :kmp and search.kmp_table == :knuth}>
       <strong>{question(entry, search.word)}</strong>" {answer(entry, search.word)}"
     </p>

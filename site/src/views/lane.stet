@@ -22,7 +22,7 @@ pub view Lane(search: Search, steps: Int, columns: Int) {
     @panned_to else camera.left_edge(@now.step.start, search.word.size, search.text.size, columns)
 
   task return_to_the_word {
-    restart on steps, columns
+    restart on steps, columns, search.table
 
     @panned_to = none
   }

@@ -44,7 +44,8 @@ test "the count is of the steps shown, and the word only moves by the entry that
     } else {
       compared.push(position)
       expect drawn_at(tab, method, ".word") == start
-      start += (shown(tab, method, ".current .shift").to_int() else 0)
+      lit = reading.lane_entries(tab, method, ".current")
+      if lit.words().list() is [_, shift, ..] { start += (shift.to_int() else 0) }
     }
 
     expect shown(tab, method, ".comparisons").cut(' ').0 == "{compared.size}"

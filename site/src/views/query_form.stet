@@ -73,7 +73,7 @@ view Examples() {
       <button
         class="small"
         aria-pressed={is_current}
-        on.click={if not is_current { setup.switch_to(own) }}
+        on.click={if is_current { setup.restore_shifts() } else { setup.switch_to(own) }}
       >
         if i == 0 { "Your passage" } else { "Your passage {i + 1}" }
       </button>

@@ -4,7 +4,7 @@ dl { display: flex; flex-wrap: wrap; gap: 4px 2px }
 
 .entry {
   min-width: var(--entry-width, 1.45rem);
-  overflow: hidden;
+  overflow: clip;
   border: 1px solid var(--rule);
   border-radius: 5px;
   font: var(--entry-font, 0.78rem) / 1.7 var(--font-letters);
@@ -26,3 +26,6 @@ dd { color: var(--method); font-weight: 700; transition: background-color 0.15s 
 .current { border-color: var(--method) }
 .current dt, .current .book { background: var(--method-wash) }
 .current .shift { background: var(--method); color: var(--sheet) }
+
+.shift:has(:global(input)) { padding: 0 }
+.entry:focus-within { outline: 2px solid var(--ink) }

@@ -1,8 +1,12 @@
 import ../rules/search { Search }
 import ../words/methods { book_label, book_number, clue_label, table_heading }
+import ./shift_field { ShiftField }
 
-// Draws the very table that the search uses. Only its first `filled` entries have their numbers.
-pub view SkipTable(search: Search, filled: Int, current: Int?) {
+// Draws the very table that the search uses, or else the book's, which can't be changed. Only its
+// first `filled` entries have their numbers.
+pub view SkipTable(search: Search, filled: Int, current: Int?, is_books: Bool = false) {
+  live entries = if is_books { search.book_table } else { search.table }
+
   <figure class="skip-table">
     <figcaption>{table_heading(search.method)}</figcaption>
     <dl>
@@ -13,11 +17,17 @@ pub view SkipTable(search: Search, filled: Int, current: Int?) {
           <dd data-tip="Characters matched, minus shift">{book_label(search.kmp_table)}</dd>
         </div>
       }
-      for i, entry in search.table key i {
+      for i, entry in @entries key i {
         <div class="entry" class.current={current == i} class.blank={i >= filled}>
           <dt>{clue_label(entry.clue)}</dt>
           <dd class="shift">
-            if i < filled { "{entry.shift}" } else { "?" }
+            if i >= filled {
+              "?"
+            } else if search.method == :horspool and not is_books {
+              <ShiftField index={i} shift={entry.shift} book={search.book_table[i]}/>
+            } else {
+              "{entry.shift}"
+            }
           </dd>
           if book_number(entry) is some(number) {
             <dd class="book">

@@ -1,7 +1,7 @@
 // Reads the lanes back, and compares them with the textbook's searches.
 import test_tabs { BrowserTab, css, open_tab }
 import ../model { Comparison, Run, Sample, samples, visible }
-import ../reading { drawn_at, go_to_step, progress, shown }
+import ../reading { drawn_at, go_to_step, lane_entries, progress, shown }
 import ../rules/tables { KmpTable }
 
 with test_tabs
@@ -69,7 +69,7 @@ fn check_lane(tab: BrowserTab, run: Run, step: Int) {
   expect shown(tab, method, ".matches") == found.size.with_noun("match", "matches")
   expect tab.attribute(css(".method-{method.name} .found"), "d")
     == found.map(jump => "M{jump.start} 4h{run.word.size}").join("")
-  expect shown(tab, method, ".entry > *") == run.table().map(row => run.drawn(row)).join(" ")
+  expect lane_entries(tab, method, ".entry") == run.table().map(row => run.drawn(row)).join(" ")
 
   latest = made[made.size - 1]
   expect drawn_at(tab, method, ".word") == latest.start
@@ -94,7 +94,7 @@ fn check_comparison(tab: BrowserTab, run: Run, made: Comparison) {
   expect drawn_at(tab, run.method, ".column:has(.compared)") == made.position
   expect shown(tab, run.method, ".compared.mark-{mark}") == "{visible(above)} {visible(below)}"
   expect shown(tab, run.method, ".narration") == run.narration(made)
-  expect shown(tab, run.method, ".current > *")
+  expect lane_entries(tab, run.method, ".current")
     == (run.row_for(made).map(row => run.drawn(row)) else "")
 }
 

@@ -22,7 +22,7 @@ test "pointing at a skipped position shows the character that ruled it out" {
     and drawn_at(tab, :horspool, ".witness") == 8
   expect shown(tab, :horspool, ".phantom .mark-differs") == "c"
     and drawn_at(tab, :horspool, ".phantom") == 6
-  expect shown(tab, :horspool, ".current > *") == "other 6"
+  expect reading.lane_entries(tab, :horspool, ".current") == "other 6"
     and shown(tab, :horspool, ".latest") == "+6"
 
   tab.hover(css(skipped("kmp", 2)))
@@ -75,9 +75,9 @@ test "the keyboard can point too" {
 test "an earlier skip lights the entry that caused it, until the focus leaves" {
   tab = open_at_step(passage, word, 2)
   tab.click(css(skipped("horspool", 1)))
-  expect shown(tab, :horspool, ".current > *") == "c 3"
+  expect reading.lane_entries(tab, :horspool, ".current") == "c 3"
   tab.click("Passage")
-  expect shown(tab, :horspool, ".current > *") == "other 6"
+  expect reading.lane_entries(tab, :horspool, ".current") == "other 6"
 }
 
 test "far into a passage, each position under the longest jump blames a fair character" {

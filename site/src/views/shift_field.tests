@@ -1,0 +1,91 @@
+import test_tabs { BrowserTab, css, role, wait }
+import ../reading { enter_shift, go_to_step, lane_entries, open_with, progress, shown }
+
+with test_tabs
+
+const other = "Shift for other"
+
+// The lesson is at step 10, with 3 for "other" where the book has 8.
+fn open_changed() -> BrowserTab {
+  tab = open_with("GCATCGCAGAGAGTATACAGTACG", "GCAGAGAG")
+  go_to_step(tab, 10)
+  expect lane_entries(tab, :horspool, ".entry") == "other 8 G 2 C 6 A 1"
+  enter_shift(tab, "other", "3")
+  expect progress(tab) == "Step 1 of 30"
+  go_to_step(tab, 10)
+  tab
+}
+
+test "a changed shift pauses the lesson at step 1, and the tables are still built as the book's" {
+  tab = open_changed()
+  tab.click("Play")
+  enter_shift(tab, "G", "1")
+  wait(10s)
+  expect progress(tab) == "Step 1 of 30"
+  expect lane_entries(tab, :horspool, ".entry") == "other 3 G 1 C 6 A 1"
+  expect tab.count(css(".skip-table input")) == 4
+
+  tab.click("Back")
+  expect shown(tab, :horspool, ".entry > *") == "other 8 G 2 C 6 A 1"
+  expect tab.count(css(".skip-table input")) == 0
+  tab.click("Start over")
+  expect shown(tab, :horspool, ".fits b") == "8"
+  expect shown(tab, :horspool, ".explanation").ends_with("by 8.")
+}
+
+test "a shift that can't be used is refused with its reason, and everything stays as it was" {
+  tab = open_changed()
+  not_forward = "With a shift below 1, the word wouldn’t move forward."
+  not_whole = "The word slides by whole characters, so a shift is a whole number."
+  for (typed, reason) in [
+    ("0", not_forward),
+    ("-1", not_forward),
+    ("2.5", not_whole),
+    ("x", not_whole),
+    ("", "Without a shift, the word wouldn’t know how far to slide."),
+    (
+      "9",
+      "A shift above the book’s 8 could jump over a match, "
+        + "since one can begin right after the character over the word’s end.",
+    ),
+  ] {
+    enter_shift(tab, "other", typed)
+    expect tab.texts(role(:alert)) == ["{reason} Try one from 1 to 8."]
+    expect tab.value(other) == "3" and progress(tab) == "Step 10 of 30"
+  }
+
+  // The limit is the book's shift, and not the one that's there now.
+  enter_shift(tab, "other", "7")
+  expect tab.count(role(:alert)) == 0 and tab.value(other) == "7"
+}
+
+test "Escape, or leaving the cell, keeps the old shift" {
+  tab = open_changed()
+  tab.type(other, "2")
+  way_out = each("escape", "tab", "click")
+  if way_out == "click" { tab.click(css("h1")) } else { tab.press(way_out) }
+  expect tab.value(other) == "3" and progress(tab) == "Step 10 of 30"
+
+  // Nor does entering the number that's already there change anything.
+  tab.press_in(other, "enter")
+  expect tab.value(other) == "3" and progress(tab) == "Step 10 of 30"
+}
+
+test "typing in a cell sets off no shortcut" {
+  tab = open_changed()
+  for key in ["e", "s", "p", "left", "right"] {
+    tab.press_in(other, key)
+    wait(2s)
+    expect progress(tab) == "Step 10 of 30"
+  }
+}
+
+test "after a click, a Tab, an Enter or an Escape, what's typed replaces the number" {
+  tab = open_changed()
+  tab.click(other)
+  for key in ["4", "enter", "tab", "x", "enter", "1", "enter", "tab", "9", "escape", "5", "enter"] {
+    tab.press(key)
+  }
+
+  expect lane_entries(tab, :horspool, ".entry") == "other 4 G 1 C 5 A 1"
+}
