@@ -24,10 +24,12 @@ test "a changed shift outlasts the passage, the KMP table and Start over, but no
   expect horspool_results(tab, "td:first-child") == "0 3 6 9 12"
   tab.click("Start over")
   tab.click("Slide the word")
-  expect tab.value("Shift for other") == "3"
+  expect tab.value("Shift for other") == "3" and tab.count(css(".own")) == 1
 
   if each(true, false) { tab.reload() } else { tab.click("Ignore case") }
   expect horspool_results(tab, "td:first-child") == "0 8"
+  tab.click("Slide the word")
+  expect tab.count(css(".own")) == 0
 }
 
 test "another word puts the book's shifts back, and so does picking a passage with the same word" {

@@ -126,6 +126,12 @@ pub spec fn has_shifts(search: Search, own_shifts: OwnShifts) -> Bool {
   }
 }
 
+pub fn Search.has_own_shifts(self) -> Bool {
+  claim result == any i, entry in @table { entry.shift != @book_table[i].shift }
+
+  @table.map(entry => entry.shift) != @book_table.map(book => book.shift)
+}
+
 // The word never moves back, so no later step stands before the place where a jump lands.
 pub proof fn moves_forward(search: Search) {
   claim every later, step in search.steps {

@@ -5,6 +5,7 @@ import ../rules/camera
 import ../rules/replay { Snapshot }
 import ../rules/search { Search }
 import ../rules/tables { Method }
+import ../setup
 import ../words/methods
 import ../words/narration
 import ./overview { Overview }
@@ -86,6 +87,9 @@ view Heading(search: Search, now: Snapshot) {
       >
         "Next skip"<Icon name={icons.redo}/>
       </button>
+    }
+    if search.has_own_shifts() {
+      <button class="small" on.click={setup.restore_shifts()}>"Book’s shifts"</button>
     }
   </header>
 }

@@ -38,6 +38,7 @@ pub view ShiftField(index: Int, shift: Int, book: Entry) {
   <input
     id="shift-{index}"
     aria-label="Shift for {clue_label(book.clue)}"
+    aria-describedby={if shift == book.shift { none } else { "own-{index}" }}
     autocomplete="off"
     spellcheck="false"
     enterkeyhint="done"

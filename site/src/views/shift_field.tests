@@ -89,3 +89,33 @@ test "after a click, a Tab, an Enter or an Escape, what's typed replaces the num
 
   expect lane_entries(tab, :horspool, ".entry") == "other 4 G 1 C 5 A 1"
 }
+
+fn marked(tab: BrowserTab) -> List<Text> { tab.texts(css(".entry:has(.own) :is(dt, .own)")) }
+
+test "a changed entry is marked, until the book's number is typed or all are put back" {
+  tab = open_changed()
+  expect marked(tab) == ["other", "yours book 8"]
+  enter_shift(tab, "G", "1")
+  expect marked(tab) == ["other", "yours book 8", "G", "yours book 2"]
+  enter_shift(tab, "other", "8")
+  expect marked(tab) == ["G", "yours book 2"] and tab.count("Book’s shifts") == 1
+  tab.click("Back")
+  expect marked(tab) == []
+
+  go_to_step(tab, 10)
+  tab.click("Play")
+  if each(true, false) { tab.click("Book’s shifts") } else { enter_shift(tab, "G", "2") }
+
+  wait(10s)
+  expect marked(tab) == [] and not tab.is_visible("Book’s shifts")
+  expect progress(tab) == "Step 1 of 30"
+  expect lane_entries(tab, :horspool, ".entry") == "other 8 G 2 C 6 A 1"
+}
+
+test "the keyboard can put several shifts back, and then step on" {
+  tab = open_changed()
+  enter_shift(tab, "C", "2")
+  tab.press_in("Book’s shifts", "enter")
+  tab.press("right")
+  expect marked(tab) == [] and progress(tab) == "Step 2 of 30"
+}

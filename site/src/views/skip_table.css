@@ -1,6 +1,6 @@
 figure, dl, dd { margin: 0 }
 figcaption { margin: 0 0 0.25rem; color: var(--faint); font-size: 0.78rem }
-dl { display: flex; flex-wrap: wrap; gap: 4px 2px }
+dl { display: flex; flex-wrap: wrap; gap: 4px 2px; align-items: start }
 
 .entry {
   min-width: var(--entry-width, 1.45rem);
@@ -29,3 +29,7 @@ dd { color: var(--method); font-weight: 700; transition: background-color 0.15s 
 
 .shift:has(:global(input)) { padding: 0 }
 .entry:focus-within { outline: 2px solid var(--ink) }
+
+.entry:has(.own) { border-color: var(--ink) }
+.own { padding: 0.1em 0.3em; box-shadow: inset 0 1px var(--rule); color: var(--ink); font: 0.7rem / 1.25 var(--font-sans) }
+.own b { display: block }

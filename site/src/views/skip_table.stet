@@ -6,9 +6,13 @@ import ./shift_field { ShiftField }
 // first `filled` entries have their numbers.
 pub view SkipTable(search: Search, filled: Int, current: Int?, is_books: Bool = false) {
   live entries = if is_books { search.book_table } else { search.table }
+  live can_change = search.method == :horspool and not is_books
 
   <figure class="skip-table">
-    <figcaption>{table_heading(search.method)}</figcaption>
+    <figcaption>
+      {table_heading(search.method)}
+      if @can_change { " (try your own)" }
+    </figcaption>
     <dl>
       if search.method == :kmp {
         <div class="labels">
@@ -18,17 +22,21 @@ pub view SkipTable(search: Search, filled: Int, current: Int?, is_books: Bool = 
         </div>
       }
       for i, entry in @entries key i {
+        book = search.book_table[i]
         <div class="entry" class.current={current == i} class.blank={i >= filled}>
           <dt>{clue_label(entry.clue)}</dt>
           <dd class="shift">
             if i >= filled {
               "?"
-            } else if search.method == :horspool and not is_books {
-              <ShiftField index={i} shift={entry.shift} book={search.book_table[i]}/>
+            } else if @can_change {
+              <ShiftField index={i} shift={entry.shift} book={book}/>
             } else {
               "{entry.shift}"
             }
           </dd>
+          if entry.shift != book.shift {
+            <dd class="own" id="own-{i}"><b>"yours"</b>" book {book.shift}"</dd>
+          }
           if book_number(entry) is some(number) {
             <dd class="book">
               if i < filled { {number} } else { "?" }
