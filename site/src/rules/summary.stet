@@ -37,6 +37,15 @@ pub fn score(search: Search) -> Score {
   Score { method: search.method, comparisons: search.steps.size, tried, skipped, unread }
 }
 
+// What the search would have cost without the student's shifts, if it has any.
+pub fn book_comparisons(search: Search) -> Int? {
+  require search.word.size > 0
+  claim (result is none) == not search.has_own_shifts()
+
+  if not search.has_own_shifts() { return none }
+  Search(search.method, search.text, search.word, kmp_table: search.kmp_table).steps.size
+}
+
 // The line through every step's number and the position that it read. An attempt reads in a
 // straight line, so its first and last steps are enough.
 pub fn route(search: Search) -> List<(Int, Int)> {

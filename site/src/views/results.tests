@@ -1,6 +1,6 @@
-import test_tabs { css }
+import test_tabs { BrowserTab, css, wait }
 import ../model { Sample, samples }
-import ../reading { open_results }
+import ../reading { enter_shift, open_results, shown }
 import ../rules/tables { KmpTable }
 
 with test_tabs
@@ -74,4 +74,54 @@ test "each sample's scoreboard and chart are the textbook's" {
   expect tab.texts(css(".extent")).join("")
     == "The passage has {(last + 1).with_commas()} characters, "
       + "and {runs[0].room().with_commas()} positions to try or skip."
+}
+
+fn see_results_with(tab: BrowserTab, label: Str, shift: Str) {
+  tab.click("Slide the word")
+  enter_shift(tab, label, shift)
+  tab.click("See what was read")
+  wait(100ms)
+}
+
+test "every result follows a changed shift, and the scoreboard gives the book's count too" {
+  set_time_limit(120s)
+  tab = open_results("GCATCGCAGAGAGTATACAGTACG", "GCAGAGAG")
+  see_results_with(tab, "other", "3")
+  expect tab.texts(css(".summary tbody tr > :nth-child(2)")) == ["30", "19", "25"]
+  expect tab.texts(css(".summary tbody tr"))[2] == "Boyer–Moore–Horspool 25 10 7 9"
+  expect tab.texts(css(".remark"))
+    == ["Horspool used your shifts. With the book’s, it makes 21 comparisons."]
+  expect tab.attribute(css("polyline.method-horspool"), "points")
+    == "1,7 2,8 4,6 5,10 9,6 10,12 17,5 18,14 19,15 20,18 21,19 23,17 24,21 25,22"
+  expect shown(tab, :horspool, ".shade-unread") == "G C A T C T A T G"
+
+  rows = [
+    "0→1→failed at 7→A→1", "1→3→failed at 6→G→2", "3→5→failed at 6→G→2", "5→8→match→G→2",
+    "7→1→failed at 14→A→1", "8→1→failed at 15→other→3", "11→1→failed at 18→A→1",
+    "12→3→failed at 17→G→2", "14→1→failed at 21→A→1", "15→1→failed at 22→C→6",
+  ]
+  expect tab.texts(css(".method-horspool tbody tr")) == rows.map(row => row.replace("→", " "))
+  tab.click(css(".method-horspool .copying button"))
+  lines = (tab.copied() else panic("nothing was copied")).lines()
+  expect lines[1..].join("\n") == rows.join("\n").replace("→", "\t")
+
+  tab.click(css(".method-horspool .passage span:nth-of-type(11)"))
+  tab.click("See that step")
+  tab.click(css(".method-horspool [aria-label='Why was position 10 skipped?']"))
+  expect reading.progress(tab) == "Step 19 of 30" and shown(tab, :horspool, ".latest") == "+3"
+  expect shown(tab, :horspool, ".narration")
+    == "A match at 10 would need “G” at 15, but the search had already read “T” there."
+}
+
+test "changes add up, and the scoreboard's remark goes with the last of them" {
+  set_time_limit(120s)
+  tab = open_results("GCATCGCAGAGAGTATACAGTACG", "GCAGAGAG")
+  see_results_with(tab, "other", "3")
+  see_results_with(tab, "G", "1")
+  expect shown(tab, :horspool, "td:first-child") == "0 1 2 3 4 5 6 9 10 16"
+  expect shown(tab, :horspool, ".total") == "24 reads"
+  see_results_with(tab, "other", "8")
+  expect shown(tab, :horspool, ".total") == "22 reads" and tab.count(css(".remark")) == 1
+  for label in ["Slide the word", "Book’s shifts", "See what was read"] { tab.click(label) }
+  expect shown(tab, :horspool, ".total") == "21 reads" and tab.count(css(".remark")) == 0
 }

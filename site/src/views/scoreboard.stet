@@ -1,10 +1,12 @@
 import extra/data_table { column }
 import ../rules/lesson { Lesson }
 import ../rules/summary
+import ../rules/tables { Method }
 import ../words/methods
 
 pub view Scoreboard(lesson: Lesson) {
   live scores = lesson.searches.map(search => summary.score(search))
+  live book_comparisons = summary.book_comparisons(lesson.searches[Int(Method.horspool)])
   live columns = [
     column("method", "Method"),
     column("comparisons", "Comparisons", numeric: true),
@@ -35,5 +37,11 @@ pub view Scoreboard(lesson: Lesson) {
         }
       }
     </data_table.Table>
+    if @book_comparisons is some(count) {
+      <p class="remark">
+        "Horspool used your shifts. With the book’s, it makes "
+        "{count.with_noun("comparison", "comparisons")}."
+      </p>
+    }
   </section>
 }
