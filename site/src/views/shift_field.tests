@@ -1,4 +1,4 @@
-import test_tabs { BrowserTab, css, role, wait }
+import test_tabs { BrowserTab, css, open_blank_tab, role, wait }
 import ../reading { enter_shift, go_to_step, lane_entries, open_with, progress, shown }
 
 with test_tabs
@@ -118,4 +118,34 @@ test "the keyboard can put several shifts back, and then step on" {
   tab.press_in("Book’s shifts", "enter")
   tab.press("right")
   expect marked(tab) == [] and progress(tab) == "Step 2 of 30"
+}
+
+test "on a phone, a tap on an entry's label changes the longest lesson's longest shift" {
+  set_time_limit(120s)
+  tab = open_blank_tab()
+  tab.add_touch_screen()
+  tab.resize(390, 740)
+  tab.visit("/")
+  tab.type("Word to find", "a".repeat(24))
+  tab.type("Passage", "")
+  tab.paste("Passage", "b".repeat(3000))
+  tab.tap("See what was read")
+  expect shown(tab, :horspool, ".total") == "125 reads"
+
+  tab.tap("Slide the word")
+  wait(100ms)
+  next_skip = css(".method-horspool button", text: "Next skip")
+  expect not tab.is_disabled(next_skip)
+  tab.tap(css(".method-horspool dt", text: "other"))
+  tape = tab.bounding_box(css(".method-horspool .tape"))
+  for key in ["0", "enter"] { tab.press(key) }
+  reason = tab.bounding_box(role(:alert))
+  expect 0.0 <= reason.x and reason.x + reason.width <= 390.0 and reason.y + reason.height <= 740.0
+  expect tab.bounding_box(css(".method-horspool .tape")) == tape
+
+  for key in ["1", "enter"] { tab.press(key) }
+  expect marked(tab) == ["other", "yours book 24"] and tab.is_disabled(next_skip)
+  expect not tab.overflows_horizontally(css("html"))
+  tab.tap("See what was read")
+  expect tab.texts(css(".summary tbody tr"))[2] == "Boyer–Moore–Horspool 2,977 2,977 0 23"
 }

@@ -27,6 +27,7 @@ dd { color: var(--method); font-weight: 700; transition: background-color 0.15s 
 .current dt, .current .book { background: var(--method-wash) }
 .current .shift { background: var(--method); color: var(--sheet) }
 
+label { display: block; margin: 0; color: inherit; font: inherit; cursor: text }
 .shift:has(:global(input)) { padding: 0 }
 .entry:focus-within { outline: 2px solid var(--ink) }
 

@@ -24,7 +24,13 @@ pub view SkipTable(search: Search, filled: Int, current: Int?, is_books: Bool = 
       for i, entry in @entries key i {
         book = search.book_table[i]
         <div class="entry" class.current={current == i} class.blank={i >= filled}>
-          <dt>{clue_label(entry.clue)}</dt>
+          <dt>
+            if @can_change {
+              <label for="shift-{i}">{clue_label(entry.clue)}</label>
+            } else {
+              {clue_label(entry.clue)}
+            }
+          </dt>
           <dd class="shift">
             if i >= filled {
               "?"
