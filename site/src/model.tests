@@ -5,8 +5,9 @@ import ./reading { open_with }
 import ./rules/tables { KmpTable, Method }
 import ./rules/textbook
 
-// Each of a sample's characters is one code point.
-pub data Sample { passage: Text, word: Text, kmp_table: KmpTable = :prefix_function }
+// Each of a sample's characters is one code point. `changed` has a student's shifts for Horspool,
+// each under its letter or under "other".
+pub data Sample { passage: Text, word: Text, kmp_table: KmpTable = :prefix_function, changed: List<(Text, Int)> = [] }
 
 // This has the longest word and over a thousand characters, so that every figure on the page gets
 // large. It ends with a dozen matches, and some of its characters take several bytes.
@@ -29,6 +30,11 @@ pub fn Sample.open(self) -> BrowserTab {
   tab = open_with("", @word)
   if @kmp_table == :knuth { tab.type("KMP table", "Knuth’s") }
   tab.paste("Passage", @passage)
+  for (label, shift) in @changed {
+    tab.click("Slide the word")
+    reading.enter_shift(tab, visible(label), "{shift}")
+  }
+
   tab
 }
 
@@ -38,13 +44,15 @@ pub data Comparison { start: Int, position: Int, is_last: Bool }
 pub data Run {
   method: Method,
   kmp_table: KmpTable,
+  changed: Map<Text, Int>,
   text: List<Text>,
   word: List<Text>,
   comparisons: List<Comparison>,
 }
 
 pub fn Sample.runs(self) -> List<Run> {
-  Method.all.map(method => Run(method, @kmp_table, characters(@passage), characters(@word)))
+  changed = Map.of(@changed, change => change)
+  Method.all.map(method => Run(method, @kmp_table, changed, characters(@passage), characters(@word)))
 }
 
 fn characters(typed: Str) -> List<Text> {
@@ -53,12 +61,12 @@ fn characters(typed: Str) -> List<Text> {
   found
 }
 
-fn Run.new(method: Method, kmp_table: KmpTable, text: [Text], word: [Text]) -> Run {
+fn Run.new(method: Method, kmp_table: KmpTable, changed: Map<Text, Int>, text: [Text], word: [Text]) -> Run {
   compared = match method {
     :plain => textbook.plain(text, word)
     :kmp if kmp_table == :knuth => textbook.knuth(text, word)
     :kmp => textbook.kmp(text, word)
-    :horspool => textbook.horspool(text, word)
+    :horspool => textbook.horspool(text, word, changed: changed)
   }
 
   starts = compared.map(((position, offset)) => position - offset)
@@ -70,7 +78,7 @@ fn Run.new(method: Method, kmp_table: KmpTable, text: [Text], word: [Text]) -> R
     }
   })
 
-  Run { method, kmp_table, text, word, comparisons }
+  Run { method, kmp_table, changed, text, word, comparisons }
 }
 
 pub fn most_steps(runs: [Run]) -> Int { runs.map(run => run.comparisons.size).max() else 0 }
@@ -91,9 +99,9 @@ pub fn Run.table(self) -> List<Row> {
       }
     }
     :horspool => {
-      rows.push(Row { label: "other", shift: @word.size })
+      rows.push(Row { label: "other", shift: @changed.get("other") else @word.size })
       for letter, shift in textbook.bad_character_shifts(@word) {
-        rows.push(Row { label: visible(letter), shift })
+        rows.push(Row { label: visible(letter), shift: @changed.get(letter) else shift })
       }
     }
   }

@@ -60,6 +60,33 @@ test "every lane is right at every step of a short lesson" {
   expect progress(tab) == "Finished"
 }
 
+test "Horspool's lane follows a student's shifts at every step, even past the book's last" {
+  set_time_limit(120s)
+  sample = each(
+    Sample { passage: "GCATCGCAGAGAGTATACAGTACG", word: "GCAGAGAG", changed: [("other", 3)] },
+    Sample { passage: "b ab a-a a a b a", word: "xb a", changed: [("other", 1), ("b", 1)] },
+  )
+  tab = sample.open()
+  run = sample.runs()[2]
+  for step in 1..=run.comparisons.size {
+    expect progress(tab) == "Step {step} of {model.most_steps(sample.runs())}"
+    check_lane(tab, run, step)
+    tab.click("Step")
+  }
+}
+
+test "a long lesson's lanes are right with every shift changed that can be" {
+  set_time_limit(120s)
+  sample = Sample { ..model.large, changed: [("other", 17), (" ", 5)] }
+  tab = sample.open()
+  runs = sample.runs()
+  total = runs[2].comparisons.size
+  for step in [total / 10, total / 2, total] {
+    go_to_step(tab, step)
+    for run in runs { check_lane(tab, run, step) }
+  }
+}
+
 fn check_lane(tab: BrowserTab, run: Run, step: Int) {
   method = run.method
   made = run.comparisons[..min(step, run.comparisons.size)]
