@@ -7,7 +7,12 @@ import ./rules/textbook
 
 // Each of a sample's characters is one code point. `changed` has a student's shifts for Horspool,
 // each under its letter or under "other".
-pub data Sample { passage: Text, word: Text, kmp_table: KmpTable = :prefix_function, changed: List<(Text, Int)> = [] }
+pub data Sample {
+  passage: Text,
+  word: Text,
+  kmp_table: KmpTable = :prefix_function,
+  changed: List<(Text, Int)> = [],
+}
 
 // This has the longest word and over a thousand characters, so that every figure on the page gets
 // large. It ends with a dozen matches, and some of its characters take several bytes.
@@ -52,7 +57,9 @@ pub data Run {
 
 pub fn Sample.runs(self) -> List<Run> {
   changed = Map.of(@changed, change => change)
-  Method.all.map(method => Run(method, @kmp_table, changed, characters(@passage), characters(@word)))
+  Method.all.map(
+    method => Run(method, @kmp_table, changed, characters(@passage), characters(@word))
+  )
 }
 
 fn characters(typed: Str) -> List<Text> {
@@ -61,7 +68,13 @@ fn characters(typed: Str) -> List<Text> {
   found
 }
 
-fn Run.new(method: Method, kmp_table: KmpTable, changed: Map<Text, Int>, text: [Text], word: [Text]) -> Run {
+fn Run.new(
+  method: Method,
+  kmp_table: KmpTable,
+  changed: Map<Text, Int>,
+  text: [Text],
+  word: [Text],
+) -> Run {
   compared = match method {
     :plain => textbook.plain(text, word)
     :kmp if kmp_table == :knuth => textbook.knuth(text, word)

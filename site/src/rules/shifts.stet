@@ -12,7 +12,10 @@ pub fn enter(edit own: OwnShifts, book: Entry, typed: Str) {
   // It takes every whole number from 1 to the book's shift, and nothing else.
   claim succeeds == (number is some(whole) and 1 <= whole <= book.shift)
   claim if fails { identical(own, old own) }
-  claim if succeeds { own.get(book.clue) == if number == book.shift { none } else { number } }
+  claim if succeeds {
+    own.get(book.clue) == if number == book.shift { none } else { number }
+  }
+
   claim every clue: Clue { clue == book.clue or own.get(clue) == (old own).get(clue) }
 
   shift = parse(typed, book)

@@ -41,6 +41,9 @@ pub fn score(search: Search) -> Score {
 pub fn book_comparisons(search: Search) -> Int? {
   require search.word.size > 0
   claim (result is none) == not search.has_own_shifts()
+  claim if result is some(count) {
+    count == Search(search.method, search.text, search.word, kmp_table: search.kmp_table).steps.size
+  }
 
   if not search.has_own_shifts() { return none }
   Search(search.method, search.text, search.word, kmp_table: search.kmp_table).steps.size
