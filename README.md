@@ -5,7 +5,7 @@ A page for someone who's studying string search. It slides a word along a passag
 Paste a passage and a word, or pick an example. Then press Play, or step with the buttons or the arrow keys.
 
 1. **Build the tables.** Each entry comes with a staircase of the shorter slides that it rules out.
-2. **Slide the word.** Each method makes one comparison at each step. Point at a gold dot, tap it or tab to it, to see the character that ruled that position out.
+2. **Slide the word.** Each method makes one comparison at each step. Point at a gold dot, tap it or tab to it, to see the character that ruled that position out. Type over a shift in Horspool's table to try your own.
 3. **See what was read.** Under a table and a chart of the work, the passage is shaded by how often each character was read. Click a character to find the step that settled its position. Each method's attempts come last.
 
 It's written in Stet, whose pages are experimental, and it has been tried only in Chromium. It has no server.
@@ -38,6 +38,7 @@ In "Slide the word", each shift in Horspool's table is a field. Click it, tap it
 - **A shift is a whole number from 1 to the book's.** Anything else is refused with a sentence that says why, and everything stays as it was.
 - **One that's longer than the book's is refused** because no jump may pass over a match. That holds even if it would miss nothing in this passage: it would in another, and a changed shift stays while the passage is edited.
 - Once a shift has changed, Horspool's search is run again, and the lesson goes to step 1, paused. Its lane, skips, scoreboard row, chart, shading, attempts and copy all follow. Entering the number that's already there changes nothing, not even the step.
+- The cell keeps the focus after Enter or Escape, so leave it to use the shortcuts. Playing goes on while you type.
 - Any number of entries can be changed. The plain search and KMP are left alone, and "Build the tables" still works out the book's shifts.
 - A changed entry says "yours", and shows the book's shift too. Typing the book's number removes the mark.
 - While any entry is changed, the lane has a button, "Book's shifts", which puts them all back and goes to step 1, paused. The scoreboard says that Horspool used your shifts, and how many comparisons it makes with the book's.
@@ -45,7 +46,7 @@ In "Slide the word", each shift in Horspool's table is a field. Click it, tap it
 
 ## The rules, and what's proved
 
-Each search is run once and recorded, and the page replays that record. These are proved of the record and of the values that the views are given, for every passage, every word that isn't empty, and either KMP table.
+Each search is run once and recorded, and the page replays that record. These are proved of the record and of the values that the views are given, for every passage, every word that isn't empty, either KMP table, and any shifts of your own from 1 to the book's.
 
 | Rule | In site/src/rules |
 |-|-|
@@ -54,7 +55,7 @@ Each search is run once and recorded, and the page replays that record. These ar
 | The matches so far are those that the steps so far have completed, and by a search's last step that's all of them. The characters to underline are exactly those inside a match, and those to mark are exactly where one begins. | replay.stet |
 | **Jumps.** None passes over a real match. | search.stet |
 | The word only moves by the shift in an entry of that method's table, and only by an entry that applies to the passage there. | search.stet, steps.stet |
-| Each entry's shift is the one that the textbook defines. Every shorter slide is ruled out by a character, wherever that entry applies, and that's the one that its staircase marks. | tables.stet, steps.stet, staircase.stet |
+| Each entry of the book's tables has the shift that the textbook defines. Every shorter slide is ruled out by a character, wherever that entry applies, and that's the one that its staircase marks. | tables.stet, steps.stet, staircase.stet |
 | KMP's table is the one that the lesson was asked for. A slide blames the leftmost character that rules it out, and so does a position that KMP skipped. | lesson.stet, tables.stet, replay.stet |
 | A lane's jumps are exactly those that its steps so far have made, each with its entry's shift. | replay.stet |
 | **Skips.** The skipped positions are exactly those where the word fits and never stood. Each has a character to blame, which differs from the one that the word would need, and which the search had read before it jumped. | verdicts.stet, replay.stet |
@@ -66,6 +67,9 @@ Each search is run once and recorded, and the page replays that record. These ar
 | Each character's count of reads is the number of comparisons made on it, and those counts add up to the number of steps. | reads.stet |
 | **Attempts.** There's one for each position where the word stood, and no others. Their comparisons add up to the search's count, each position is the one before plus its shift, and those that matched are the matches. | attempts.stet |
 | An attempt counts just the comparisons made at its position, and knows the first of them. Its result, entry and shift are those of the last. | attempts.stet |
+| **Your shifts.** What's typed is taken exactly if it's a whole number from 1 to the book's shift. It changes just that entry, the book's number takes yours away, and a refusal changes none. | shifts.stet |
+| Horspool's table has your shift wherever you gave one, and the book's elsewhere. With none given it's the book's table, as the other methods' always are. | search.stet, lesson.stet |
+| There's a count for the book's shifts exactly while one of yours differs, and it's that of the same search without them. | summary.stet, search.stet |
 | **Any input.** Every word that's within the limit and fits the part of the passage that's searched gets a lesson, which is marked as cut short exactly if some of the passage isn't searched. | lesson.stet |
 | A search always ends without a panic, and KMP makes at most twice as many comparisons as the passage has characters. | search.stet |
 | **Your passage.** Setting one aside keeps it, and all those that were set aside before. That the buttons do so, and that it's saved, is only tested. | queries.stet |
@@ -84,11 +88,13 @@ The proofs begin once what's typed has been split into characters, and stop befo
 - That a table's entries are in the textbook's order.
 - The row for π or next, and the failed character's tile at the top of Knuth's staircase.
 - That the choice of table reaches the lesson, and is kept.
+- Typing in a shift's cell, its mark, which reason a refusal gives, Book's shifts, going to step 1, and when changed shifts stay or go. Horspool's lane is read back with changed shifts at each of its steps in two short lessons, and at three in a long one.
+- That each shift longer than the book's would miss a match in some passage.
 - What Copy attempts copies. A browser's refusal is only tested with a fake, by way of copier.stet.
 - Which letters are marked as the same or as kept.
 - Splitting what's typed into characters, ignoring case, the limits, and that each control makes the move that it names.
 
-It's checked at run time that the views ask only for steps and slides that exist. No test sees the colors themselves: they read each element's class, so look at the page after changing a style sheet.
+It's checked at run time that the views ask only for steps and slides that exist, and that the shifts which reach a search are from 1 to the book's for its word. No test sees the colors themselves: they read each element's class, so look at the page after changing a style sheet.
 
 ## Other things that you may notice
 
@@ -109,9 +115,9 @@ It's checked at run time that the views ask only for steps and slides that exist
 
 In site/src, rules/ has the searches and their claims, words/ has the sentences, and views/ draws them. The shared state is in setup.stet and player.stet.
 
-The page uses Stet's look, icons, tabs, tooltips and shortcuts, extra/data_table for the scoreboard, and its grid for the attempts. It leaves these:
+The page uses Stet's look, icons, tabs, tooltips and shortcuts, a floating panel for a refused shift, extra/data_table for the scoreboard, and its grid for the attempts. It leaves these:
 
-- extra/data_table for the skip tables, which are strips of cells in a fixed order that have to fit beside a lane.
+- extra/data_table for the skip tables, which are strips of cells in a fixed order that have to fit beside a lane. Its grid's editor also keeps an edit on Tab, where leaving a shift has to drop it.
 - extra/data_table/clipboard_text for Copy attempts, since it would put a ' before an entry such as `=`.
 - Tooltips for a skipped position, since one would cover the letters that it's about.
 - extra/zoomable for the tapes, which follow the word along one axis and draw only the part that's near the view.
