@@ -46,35 +46,39 @@ In "Slide the word", each shift in Horspool's table is a field. Click it, tap it
 
 ## The rules, and what's proved
 
-Each search is run once and recorded, and the page replays that record. These are proved of the record and of the values that the views are given, for every passage, every word that isn't empty, either KMP table, and any shifts of your own from 1 to the book's.
+Each search is run once and recorded, and the page replays that record. The rules below are proved of that record, and of what's worked out from it. They hold for every word that isn't empty, either KMP table, and any shifts of your own from 1 to the book's. "The passage" means the part that's searched, which is its first 3,000 characters.
 
 | Rule | In site/src/rules |
 |-|-|
 | **Matches.** All three methods report the same ones, which are exactly the places where the word occurs, overlapping ones included. | lesson.stet, search.stet |
 | Every character of a match has been compared by the time that it's reported. | search.stet |
-| The matches so far are those that the steps so far have completed, and by a search's last step that's all of them. The characters to underline are exactly those inside a match, and those to mark are exactly where one begins. | replay.stet |
+| A lane counts a match from the step that completes it, and has them all by its last step. The characters to underline are exactly those inside a match, and a wedge belongs exactly where one begins. | replay.stet |
 | **Jumps.** None passes over a real match. | search.stet |
 | The word only moves by the shift in an entry of that method's table, and only by an entry that applies to the passage there. | search.stet, steps.stet |
-| Each entry of the book's tables has the shift that the textbook defines. Every shorter slide is ruled out by a character, wherever that entry applies, and that's the one that its staircase marks. | tables.stet, steps.stet, staircase.stet |
-| KMP's table is the one that the lesson was asked for. A slide blames the leftmost character that rules it out, and so does a position that KMP skipped. | lesson.stet, tables.stet, replay.stet |
+| Each entry of the book's tables has the shift that the textbook defines. Wherever an entry applies, every shorter slide is ruled out by the character that its staircase marks. | tables.stet, steps.stet, staircase.stet |
+| KMP uses the table that it's given, the prefix function or Knuth's. A slide that's too short, or a position that KMP skipped, blames the leftmost character that rules it out. | lesson.stet, tables.stet, replay.stet |
 | A lane's jumps are exactly those that its steps so far have made, each with its entry's shift. | replay.stet |
 | **Skips.** The skipped positions are exactly those where the word fits and never stood. Each has a character to blame, which differs from the one that the word would need, and which the search had read before it jumped. | verdicts.stet, replay.stet |
 | A position becomes tried, matched or skipped at the step that moves the word off it or over it. The next skip is the first step to come that jumps over a position. | verdicts.stet, replay.stet |
-| **Counts.** A method's count goes up by one at each step, which shows its next comparison, until it has none left. A letter is marked as different exactly if that comparison failed on it. The method's score is the number of all its steps. | replay.stet, summary.stet |
+| **Counts.** Each step shows a method's next comparison and adds one to its count, until it has none left. A letter is marked as different exactly if that comparison failed on it. The scoreboard's count is the number of all those steps. | replay.stet, summary.stet |
 | Each comparison is the one that the textbook makes next: Horspool goes from the right and the others from the left, each gives up a position at its first mismatch, and KMP resumes after what it kept. | search.stet, steps.stet |
-| A lesson has a frame for every entry and every comparison of every method. Stepping goes through them one at a time and misses none, and a step back undoes a step. | lesson.stet |
+| Stepping goes through every entry and every comparison of every method, one at a time. A step back undoes a step. | lesson.stet |
 | The scoreboard's totals are the numbers of positions where the word stood, of positions that were skipped, and of characters that were never compared. | summary.stet |
 | Each character's count of reads is the number of comparisons made on it, and those counts add up to the number of steps. | reads.stet |
 | **Attempts.** There's one for each position where the word stood, and no others. Their comparisons add up to the search's count, each position is the one before plus its shift, and those that matched are the matches. | attempts.stet |
-| An attempt counts just the comparisons made at its position, and knows the first of them. Its result, entry and shift are those of the last. | attempts.stet |
-| **Your shifts.** What's typed is taken exactly if it's a whole number from 1 to the book's shift. It changes just that entry, the book's number takes yours away, and a refusal changes none. | shifts.stet |
-| Horspool's table has your shift wherever you gave one, and the book's elsewhere. With none given it's the book's table, as the other methods' always are. | search.stet, lesson.stet |
-| There's a count for the book's shifts exactly while one of yours differs, and it's that of the same search without them. | summary.stet, search.stet |
-| **Any input.** Every word that's within the limit and fits the part of the passage that's searched gets a lesson, which is marked as cut short exactly if some of the passage isn't searched. | lesson.stet |
+| An attempt counts just the comparisons made at its position, and records which step was the first. Its result, entry and shift come from the last of them. | attempts.stet |
+| **Your shifts.** What's typed is taken exactly if it's a whole number from 1 to the book's shift. It changes just that entry. Typing the book's number takes yours away, and a refusal changes nothing. | shifts.stet |
+| Horspool's table has your shift wherever you gave one, and the book's elsewhere. The other two methods always use the book's. | search.stet, lesson.stet |
+| The scoreboard gets a count for the book's shifts exactly while one of yours differs. It's what the same search makes without yours. | summary.stet, search.stet |
+| **Any input.** Every word that's within the limit and fits the passage gets a lesson. The lesson is marked as cut short exactly if some of what you pasted isn't searched. | lesson.stet |
 | A search always ends without a panic, and KMP makes at most twice as many comparisons as the passage has characters. | search.stet |
-| **Your passage.** Setting one aside keeps it, and all those that were set aside before. That the buttons do so, and that it's saved, is only tested. | queries.stet |
+| **Your passage.** Setting one aside keeps it with its word, and keeps the text of all the earlier ones. That those keep their words, that the buttons set a passage aside, and that it's saved, are only tested. | queries.stet |
 
-The proofs begin once what's typed has been split into characters, and stop before anything is worded or drawn. Only running a search and finding a position's verdict are proved not to panic. The other claims are about calls that return.
+These rules share three gaps.
+
+- The proofs begin once what's typed has been split into characters, and stop before anything is worded or drawn.
+- They take it for granted that your shifts, the current step and the position that you point at belong to the current word and passage. Resetting them is only tested, and the browser's Back button can get around it (see REVIEWS.md).
+- Only running a search, and working out what became of a position, are proved not to panic. The other rules hold unless the code panics or never finishes.
 
 ## What's only tested
 
@@ -85,6 +89,7 @@ The proofs begin once what's typed has been split into characters, and stop befo
   - One short lesson's attempts are all read back and chosen. In the longest lists, the last row is read, copied and chosen.
   - Chromium measures that the drawings line up, even at the longest shift, that explaining a skip moves no tape, and that a phone's position numbers are large enough and apart.
   - In three sizes of window, with a passage that's taller than each, Chromium checks that a mouse can get to See that step, and that a character, lane, skip or attempt is in sight once the keyboard goes to it.
+- The points on the chart, and which shade a count of reads gets.
 - That a table's entries are in the textbook's order.
 - The row for π or next, and the failed character's tile at the top of Knuth's staircase.
 - That the choice of table reaches the lesson, and is kept.
@@ -94,7 +99,9 @@ The proofs begin once what's typed has been split into characters, and stop befo
 - Which letters are marked as the same or as kept.
 - Splitting what's typed into characters, ignoring case, the limits, and that each control makes the move that it names.
 
-It's checked at run time that the views ask only for steps and slides that exist, and that the shifts which reach a search are from 1 to the book's for its word. No test sees the colors themselves: they read each element's class, so look at the page after changing a style sheet.
+Each search checks, as it starts, that its shifts are from 1 to the book's for its word. If one isn't, the page says "Something went wrong" and doesn't run that search.
+
+No test sees the colors themselves: they read each element's class, so look at the page after changing a style sheet.
 
 ## Other things that you may notice
 
