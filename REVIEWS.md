@@ -55,3 +55,49 @@ README.md or the last ticket's note names most of these. I saw each one.
 - Combining accents, Greek under Ignore case, soft hyphens, control characters, tabs and line breaks.
 - Setting a passage aside, getting it back, and reloading.
 - About 2,700 random clicks, keys and resizes, with no panic.
+
+## 2027-01-08, a second look, of 819c600
+
+The code is the same as above, so bugs 1 and 2 are still open. I looked where that review didn't, using the released site in headless Chromium 156. I had no real phone, other browser or screen reader.
+
+I found one more bug, and it isn't in the searches either.
+
+### Bug 3. The page's Back button moves from under the mouse, and the next click picks an example
+
+**Input.** In a window whose inside is 1440 by 900 pixels, with "A spell":
+
+1. Click "Slide the word", and change "other" from 11 to 3.
+2. Click "See what was read".
+3. Click the page's Back button, beside Play. Without moving the mouse, click again, too slowly for a double click.
+
+**The right answer** is "Step 147 of 148", with "other" still at 3. Back is a button that people press again and again, and README.md keeps a changed shift until the word changes or another passage is picked.
+
+**What it did.** The first click went to step 148, and the page jumped down 66 pixels. That put "Horspool's worst case" under the mouse, and the second click picked it. The page showed "Entry 1 of 8" of another word in another passage. The step and the changed shift were lost, and picking "A spell" again didn't bring them back. That was 5 tries of 5. With a passage of my own, "Your passage" brought back the text and the word, but not the shift.
+
+- It happens between the first two chapters too. At 1366 by 768, open the page, click "Slide the word", and click Back twice. That gives "Horspool's worst case" in place of "Entry 11 of 12".
+- I tried three examples in each of 12 desktop windows, from 1024 by 768 to 2560 by 1300. In every window, Back moved for at least one of them, by 25 to 217 pixels. In 7 of the windows a second click picked an example, and in the others it only missed.
+- With quick clicks, the second does nothing and the third picks the example.
+- On an emulated tablet of 820 by 1180, the second tap opened "Build the tables". Back stayed put on a phone.
+
+### More for the owner to decide
+
+I saw each one.
+
+- **Should the shading show in a high-contrast theme?** With forced colors emulated, it's gone, and the three passages look the same. So are the lanes' dots, the mark on the table's current entry, and what tells the chart's three names apart.
+- **Should Next skip stay in one place on a narrow phone?** At 360 pixels, with "A spell", Horspool's button drops to the next line at step 10, so a fifth tap in the same spot misses. It stayed on its line at 375 and wider.
+- **Should the page fit 320 pixels?** It's 18 too wide there.
+- **Should a run of spaces count as one?** "one two" isn't found where a line ends in "one" and a space, and the next begins with "two".
+- **Should a letter be found without its vowel sign?** "क" isn't found in "किताब", nor "كتب" in "كَتَبَ". That follows from README.md's rule for a character.
+- **Should editing "Your passage" replace it?** Each edit that's set aside gets a new button. Three edits of one letter made three more, which only their numbers tell apart, and none can be removed.
+
+### What I tried and found right
+
+- "Build the tables" for 80 random words, half with each KMP table, against my own tables. At each of 565 steps I compared both methods' current entries and the staircases' marked letters, KMP's π or next, and the shift in its sentence.
+- The chart's 240 lines for those lessons, at every step, against my own searches.
+- Hindi, Thai, Tamil, Korean, Japanese, Arabic, Vietnamese, Russian, flags, markup, and a match that ends at character 3,000. I compared the characters and matches with those from JavaScript's own splitting.
+- An emulated input method, in the word and in a shift's cell. Undo and redo of a paste.
+- Storage that's blocked, damaged or full, and the page on plain HTTP. It kept working, and said so when it couldn't save.
+- Quick clicks on Step, Play and Next skip with a mouse, double clicks on attempts, sorting the scoreboard, dragging the slider through all three chapters, and Tab in both directions through the lanes.
+- Taps and swipes on skips, shading and attempts. Scrolling through all 2,977 rows of the longest list.
+- Dark mode, and a word of 24 in eight window widths from 320 to 1440, where no lane's sentence overflowed.
+- 100 seconds of play on the largest input, and 30 trips to its last chapter, with no growth in memory.
