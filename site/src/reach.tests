@@ -2,7 +2,7 @@
 // still be seen and reached.
 import test_tabs { BrowserTab, css, wait }
 import ./model { Sample }
-import ./reading { progress }
+import ./reading { center, progress }
 import ./rules/tables { Method }
 
 with test_tabs
@@ -54,11 +54,6 @@ test "whatever moves under a resting pointer, the keyboard keeps its place" {
     expect tab.texts(css(".caption span")).map(story => story.cut_text(" was ").0)
       == if upheaval == :redraw { [] } else { ["“r” at 131"] }
   }
-}
-
-fn center(tab: BrowserTab, target: Str) -> (F64, F64) {
-  box = tab.bounding_box(target)
-  (box.x + box.width / 2.0, box.y + box.height / 2.0)
 }
 
 // A hand passes over what lies between two points, where `click` would jump.

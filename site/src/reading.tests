@@ -52,3 +52,8 @@ pub fn lane_entries(tab: BrowserTab, method: Method, selector: Str) -> Text {
     .map(label => "{label} {tab.value("Shift for {label}")}")
     .join(" ")
 }
+
+pub fn center(tab: BrowserTab, target: Str) -> (F64, F64) {
+  box = tab.bounding_box(target)
+  (box.x + box.width / 2.0, box.y + box.height / 2.0)
+}
