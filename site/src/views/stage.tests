@@ -68,3 +68,68 @@ test "Back twice from the first step shows the tables, and Step twice returns" {
   press(tab, "Step", :mouse, times: 2)
   expect progress(tab) == "Step 1 of 148"
 }
+
+// The bar sticks to the top of all but the last two. The tallest has room for a whole chapter.
+const windows = [
+  (1440, 900, Pointer.mouse), (1024, 768, Pointer.mouse), (2560, 1300, Pointer.mouse),
+  (820, 1180, Pointer.finger), (360, 740, Pointer.finger), (920, 510, Pointer.mouse),
+  (844, 390, Pointer.finger),
+]
+
+// Each of these changes the chapter, though Play takes a moment to.
+const crossings = [
+  (Frame.searching(1), "Back"), (Frame.finished, "Back"), (Frame.finished, "Replay"),
+  (Frame.building(2), "Step"), (Frame.searching(12), "Step"),
+  (Frame.building(2), "Play"), (Frame.searching(12), "Play"),
+]
+
+type Scroll = least | halfway | most
+
+// This goes only as far as leaves the control's middle in the window.
+fn scroll(tab: BrowserTab, control: Str, how_far: Scroll, height: Int) {
+  wheel(tab, -9000.0)
+  below = center(tab, control).1
+  least = max(below - F64(height - 4), 0.0)
+  most = if height < 520 { below - 4.0 } else { 9000.0 }
+  wheel(tab, match how_far {
+    :least => least
+    :halfway => (least + below) / 2.0
+    :most => most
+  })
+}
+
+fn wheel(tab: BrowserTab, distance: F64) {
+  tab.scroll_by(css("main"), 0.0, distance)
+  wait(200ms)
+}
+
+// These are their middles, in tenths of a pixel, since a button shrinks a little while it's
+// pressed.
+fn button_places(tab: BrowserTab) -> List<(F64, F64)> {
+  tab.bounding_boxes(css(".bar button")).map(
+    box => ((10.0 * box.x + 5.0 * box.width).round(), (10.0 * box.y + 5.0 * box.height).round())
+  )
+}
+
+test "in any window, however it's scrolled, no button moves as a press changes the chapter" {
+  set_time_limit(240s)
+  (width, height, pointer) = windows[each(0..windows.size)]
+  tab = open_window(width, height, pointer)
+
+  // A word of one letter has the shortest chapters.
+  lesson = Lesson("bananabanana", "a")
+  tab.type("Passage", "bananabanana")
+  tab.type("Word to find", "a")
+  tab.type("Speed", "Fast")
+  tab.set_frame_rate(10)
+  for (frame, control) in crossings {
+    for how_far in Scroll.all {
+      tab.type("Progress", "{lesson.index_of(frame)}")
+      scroll(tab, control, how_far, height)
+      before = button_places(tab)
+      press(tab, control, pointer)
+      expect tab.value("Progress") != "{lesson.index_of(frame)}"
+      expect button_places(tab) == before
+    }
+  }
+}
