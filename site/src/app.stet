@@ -15,13 +15,15 @@ view Page() {
       <p>"Three ways to find a word in a passage, and why two of them can safely jump."</p>
     </header>
     <QueryForm/>
-    if setup.prepared is :ready(lesson) {
-      <Stage lesson={lesson}/>
-    }
-    <footer>
-      <p>"Positions count from 0, and ␣ is a space or a line break."</p>
-      <shortcuts.Sheet commands={keys.commands}/>
-    </footer>
+    <div class="below-form">
+      if setup.prepared is :ready(lesson) {
+        <Stage lesson={lesson}/>
+      }
+      <footer>
+        <p>"Positions count from 0, and ␣ is a space or a line break."</p>
+        <shortcuts.Sheet commands={keys.commands}/>
+      </footer>
+    </div>
     <tooltips.Tooltips/>
   </main>
 }

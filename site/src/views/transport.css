@@ -2,7 +2,10 @@
 .buttons { display: flex; gap: 0.3rem }
 button:not(.primary, .ghost) { border: 1px solid var(--rule); background: var(--sheet) }
 button:not(.primary, .ghost, :disabled):hover { border-color: var(--ink) }
-.primary { min-width: 6rem }
+
+/* With padding, "Replay" would widen this on a touch screen, and push Step aside. */
+.primary { min-width: 6rem; padding-inline: 0 }
+
 input { flex: 1 1 5rem; width: auto; min-width: 0 }
 select { width: auto }
 .progress { white-space: nowrap; color: var(--faint); font-size: 0.85rem; font-variant-numeric: tabular-nums }
