@@ -47,6 +47,8 @@ test "someone who reaches the chapters by keyboard can move among them" {
   tab.focus("Build the tables")
   tab.press("right")
   expect progress(tab) == "Step 1 of 8"
+  tab.press("enter")
+  wait(100ms)
   tab.press("right")
   expect progress(tab) == "Finished"
 }

@@ -133,3 +133,33 @@ test "in any window, however it's scrolled, no button moves as a press changes t
     }
   }
 }
+
+// A browser may draw any number of frames between a press, its release and its click, and it sends
+// the click to whatever is under a finger by then.
+test "until a control of the bar is clicked, no press or release on it moves anything" {
+  set_time_limit(120s)
+  tab = open_window(390, 800, :mouse)
+  tab.click("Step")
+  (before, elsewhere) = (button_places(tab), css("h1"))
+  for control in Chapter.all.map(chapter => chapter.title) + ["Back", "Play", "Step"] {
+    for (pressed, released) in [(control, elsewhere), (elsewhere, control)] {
+      tab.hover(pressed)
+      tab.pointer_down()
+      wait(300ms)
+      expect button_places(tab) == before
+      tab.hover(released)
+      tab.pointer_up()
+      wait(300ms)
+      expect button_places(tab) == before
+    }
+  }
+}
+
+test "on a phone, a tap on a chapter's tab scrolls to the chapter, and the arrows step through it" {
+  set_time_limit(120s)
+  tab = open_window(390, 800, :finger)
+  press(tab, "Slide the word", :finger)
+  expect tab.bounding_box(css(".bar")).y < 1.0
+  tab.press("right")
+  expect progress(tab) == "Step 2 of 148"
+}
