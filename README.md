@@ -10,10 +10,11 @@ Paste a passage and a word, or pick an example. Then press Play, or step with th
 
 It's written in Stet, whose pages are experimental, and it has been tried only in Chromium. It has no server.
 
-    stet run --watch    # serves it, with Node 22.15 or later
-    stet test           # runs the tests, a few of them in Chromium
-    stet prove          # proves the claims
-    stet release        # writes the site to site/dist
+    stet run --watch       # serves it, with Node 22.15 or later
+    stet test              # runs the tests, a few of them in Chromium
+    stet test --scripts    # also drives the built site, with the scripts in test/
+    stet prove             # proves the claims
+    stet release           # writes the site to site/dist
 
 ## Checking homework
 
@@ -90,6 +91,7 @@ These rules share three gaps.
   - Chromium measures that the drawings line up, even at the longest shift, that explaining a skip moves no tape, and that a phone's position numbers are large enough and apart.
   - In three sizes of window, with a passage that's taller than each, Chromium checks that a mouse can get to See that step, and that a character, lane, skip or attempt is in sight once the keyboard goes to it.
 - That Back, Play and Step stay still. Chromium tries each press that changes the chapter, in seven windows, each scrolled three ways.
+- That a tap on a chapter's tab opens it, however long it's held, and on a slow processor (test/taps.mjs).
 - The points on the chart, and which shade a count of reads gets.
 - That a table's entries are in the textbook's order.
 - The row for π or next, and the failed character's tile at the top of Knuth's staircase.
@@ -116,6 +118,7 @@ No test sees the colors themselves: they read each element's class, so look at t
 - In the shading, a green wedge marks where each match begins, since overlapping ones share an underline. A list of matches gives the first 20, says how many more there are, and opens to show them.
 - Where a tape's tiles are too narrow for their position numbers, only every fifth has one.
 - Back, Play and Step stay where they are when they're pressed, even if the chapter changes. So the page can always scroll until their bar is at the top, and a short chapter leaves blank space below the page's foot.
+- A click or a tap on a chapter's tab scrolls that chapter into sight, and the arrow keys then step through it.
 - Playing waits while you point at a skip. Changing the passage or the word starts the lesson over. A reload keeps both, and starts over too.
 - Picking an example sets your own passage aside, with its word, under a button beside the examples. A word that you tried on an example's passage isn't kept.
 - Passages don't outlast the tab. Closing it forgets them, and the choice of table.

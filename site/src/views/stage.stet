@@ -1,4 +1,5 @@
 // The lesson's three chapters, under the controls that move through them.
+import browser
 import widgets/tabs
 import ../player
 import ../rules/lesson { Frame, Lesson }
@@ -20,8 +21,14 @@ table chapter_of(frame: Frame) -> Chapter {
 }
 
 // Otherwise the arrow keys would go on changing chapters, when someone means to step through one.
-// A tab takes the focus as it's selected, so this waits until that's over.
-fn focus_stage() {
+// The focus scrolls the page, so it mustn't move before the click, or a tap would miss its tab.
+action focus_stage(click: browser.PointerEvent) {
+  restart if running
+
+  is_from_keyboard = click.detail == 0
+  if is_from_keyboard { return }
+
+  // A tab takes the focus as it's selected, so this waits until that's over.
   _ = await Window.next_frame()
   Window.focus("stage")
 }
@@ -35,7 +42,8 @@ pub view Stage(lesson: Lesson) {
         items={Chapter.all}
         selected={chapter_of(player.frame)}
         on.select={player.go_to(value.first_frame)}
-        on.pointerup={await focus_stage()}
+        // A tab's click only reaches this element on its way down.
+        on.mount={element.on_click(click => focus_stage(click), capture: true)}
       >
         view label(chapter) { {chapter.title} }
       </tabs.Tabs>
