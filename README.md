@@ -78,7 +78,7 @@ Each search is run once and recorded, and the page replays that record. The rule
 These rules share three gaps.
 
 - The proofs begin once what's typed has been split into characters, and stop before anything is worded or drawn.
-- They take it for granted that your shifts, the current step and the position that you point at belong to the current word and passage. Resetting them is only tested, and the browser's Back button can get around it (see REVIEWS.md).
+- They take it for granted that your shifts, the current step and the position that you point at belong to the current word and passage. Resetting them is only tested, both when the form changes and after the browser's Back or Forward.
 - Only running a search, and working out what became of a position, are proved not to panic. The other rules hold unless the code panics or never finishes.
 
 ## What's only tested
@@ -92,6 +92,7 @@ These rules share three gaps.
   - In three sizes of window, with a passage that's taller than each, Chromium checks that a mouse can get to See that step, and that a character, lane, skip or attempt is in sight once the keyboard goes to it.
 - That Back, Play and Step stay still. Chromium tries each press that changes the chapter, in seven windows, each scrolled three ways.
 - That a tap on a chapter's tab opens it, however long it's held, and on a slow processor (test/taps.mjs).
+- That the browser's Back and Forward never mix two visits. test/history.mjs compares the page with a reload's, after a later visit has changed each thing that's saved.
 - The points on the chart, and which shade a count of reads gets.
 - That a table's entries are in the textbook's order.
 - The row for π or next, and the failed character's tile at the top of Knuth's staircase.
@@ -120,6 +121,7 @@ No test sees the colors themselves: they read each element's class, so look at t
 - Back, Play and Step stay where they are when they're pressed, even if the chapter changes. So the page can always scroll until their bar is at the top, and a short chapter leaves blank space below the page's foot.
 - A click or a tap on a chapter's tab scrolls that chapter into sight, and the arrow keys then step through it.
 - Playing waits while you point at a skip. Changing the passage or the word starts the lesson over. A reload keeps both, and starts over too.
+- After the browser's Back or Forward, the page is just as you left it, or else just as a reload would show it. It's the second if the browser didn't keep the page, or if another visit in that tab has changed the form or set a passage aside. Only a passage that couldn't be saved stays on a kept page either way, since it has no other copy.
 - Picking an example sets your own passage aside, with its word, under a button beside the examples. A word that you tried on an example's passage isn't kept.
 - Passages don't outlast the tab. Closing it forgets them, and the choice of table.
 

@@ -35,6 +35,11 @@ pub fn go_to(wanted: Frame) {
 
 pub fn rewind() { go_to(:building(1)) }
 
+pub fn reset() {
+  rewind()
+  @speed = :normal
+}
+
 pub fn step_by(lesson: Lesson, distance: Int) { go_to(lesson.frame_from(@frame, distance)) }
 
 pub fn play_next_frame(lesson: Lesson) {

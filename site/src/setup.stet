@@ -11,11 +11,15 @@ pub type Prepared = ready(Lesson) | refused(Problem)
 
 // Each tab keeps its own, so a reload doesn't lose a pasted passage, and no other tab can change it
 // in the middle of a lesson.
-live saved = storage.slot("query", Query.of(examples.all[0]), area: :tab)
-live saved_aside = storage.slot("aside", List<Query>(), area: :tab)
+live saved =
+  storage.slot("query", Query.of(examples.all[0]), area: :tab, on.outside_change: start_afresh())
+
+live saved_aside =
+  storage.slot("aside", List<Query>(), area: :tab, on.outside_change: start_afresh())
 
 // The choice of table isn't part of a query, since it stays when another one is picked.
-live saved_table = storage.slot("kmp_table", KmpTable.prefix_function, area: :tab)
+live saved_table =
+  storage.slot("kmp_table", KmpTable.prefix_function, area: :tab, on.outside_change: start_afresh())
 
 // These were checked against one word's table, so they have to go when the word changes.
 var own_shifts = OwnShifts()
@@ -38,6 +42,13 @@ fn prepare(asked: Query, chosen: KmpTable, own: OwnShifts) -> Prepared {
   }
 
   :ready(ready)
+}
+
+// When the browser's Back or Forward wakes the page, the slots take whatever another visit in this
+// tab has saved since. Everything else then has to be as a reload would leave it.
+fn start_afresh() {
+  player.reset()
+  @own_shifts.clear()
 }
 
 pub fn ask(asked: Query) {
