@@ -106,6 +106,16 @@ class Tab {
     return this.run(selector => [...document.querySelectorAll(selector)].map(match => match.textContent), selector)
   }
 
+  // `scheme` is "light" or "dark".
+  async setColors(scheme, { isForced }) {
+    const features = [
+      { name: "prefers-color-scheme", value: scheme },
+      { name: "forced-colors", value: isForced ? "active" : "none" },
+    ]
+    await this.send("Emulation.setEmulatedMedia", { features })
+    await this.settle()
+  }
+
   // The middle of a target, which is a control's label or else a selector.
   find(target) {
     return this.run(target => {
