@@ -93,6 +93,7 @@ These rules share three gaps.
 - That Back, Play and Step stay still. Chromium tries each press that changes the chapter, in seven windows, each scrolled three ways.
 - That a tap on a chapter's tab opens it, however long it's held, and on a slow processor (test/taps.mjs).
 - That the browser's Back and Forward never mix two visits. test/history.mjs compares the page with a reload's, after a later visit has changed each thing that's saved.
+- A light and a dark high-contrast theme, as Chromium emulates them. test/forced_colors.mjs reads shades, wedges, dots and marks from pictures. In ten scenes, test/contrast.mjs checks that elements of a kind which the ordinary colors tell apart still differ, and that text has a contrast of 4.5 to 1, except on a disabled button.
 - The points on the chart, and which shade a count of reads gets.
 - That a table's entries are in the textbook's order.
 - The row for π or next, and the failed character's tile at the top of Knuth's staircase.
@@ -105,7 +106,7 @@ These rules share three gaps.
 
 Each search checks, as it starts, that its shifts are from 1 to the book's for its word. If one isn't, the page says "Something went wrong" and doesn't run that search.
 
-No test sees the colors themselves: they read each element's class, so look at the page after changing a style sheet.
+No test judges the ordinary colors: the page tests read each element's class, so look at the page after changing a style sheet.
 
 ## Other things that you may notice
 
@@ -117,6 +118,7 @@ No test sees the colors themselves: they read each element's class, so look at t
 - A read is a comparison. Horspool's look in its table is free, since it has already compared that character.
 - Every method stops once the word no longer fits, so even KMP may leave the last few characters unread.
 - In the shading, a green wedge marks where each match begins, since overlapping ones share an underline. A list of matches gives the first 20, says how many more there are, and opens to show them.
+- In a high-contrast theme, the shades, dots, marks and methods keep their own colors, on the theme's background.
 - Where a tape's tiles are too narrow for their position numbers, only every fifth has one.
 - Back, Play and Step stay where they are when they're pressed, even if the chapter changes. So the page can always scroll until their bar is at the top, and a short chapter leaves blank space below the page's foot.
 - A click or a tap on a chapter's tab scrolls that chapter into sight, and the arrow keys then step through it.

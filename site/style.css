@@ -41,3 +41,21 @@ hgroup p { margin: 0; color: var(--faint); font-size: 0.9rem }
 @media (prefers-reduced-motion: reduce) {
   *, ::before, ::after { animation: none !important; transition: none !important }
 }
+
+/* A high-contrast theme would remove the marks that the lesson is made of. So the panels and their
+   keys do their own coloring, with the theme's colors for all that isn't a mark. */
+@media (forced-colors: active) {
+  :root {
+    --paper: Canvas;
+    --sheet: Canvas;
+    --ink: CanvasText;
+    --faint: color-mix(in srgb, CanvasText 80%, Canvas);
+    --rule: color-mix(in srgb, CanvasText 42%, Canvas);
+    --tile: color-mix(in srgb, CanvasText 10%, Canvas);
+  }
+
+  .panel, .legend, mark { forced-color-adjust: none }
+  .panel { --foreground: var(--ink); --muted-foreground: var(--faint); --border: var(--rule); --ring: var(--ink) }
+  .panel button:not(.plain) { forced-color-adjust: auto }
+  .panel button.plain { border: 0 }
+}

@@ -11,3 +11,7 @@ svg { position: absolute; top: 3px; width: 100%; height: 8px; overflow: visible 
 input { position: absolute; top: -5px; width: 100%; height: 24px; min-height: 0; margin: 0; opacity: 0; cursor: ew-resize }
 input::-webkit-slider-thumb { width: max(var(--in-view), 1.5rem); border-radius: 0 }
 input::-moz-range-thumb { width: max(var(--in-view), 1.5rem); border-radius: 0 }
+
+@media (forced-colors: active) {
+  .ahead { opacity: 0.5 }
+}

@@ -17,3 +17,7 @@ select { flex: 1; min-width: 0; background-color: var(--sheet) }
 @media (max-width: 640px) {
   .query { grid-template-columns: minmax(0, 1fr) }
 }
+
+@media (forced-colors: active) {
+  .examples button[aria-pressed="true"] { background: Highlight; color: HighlightText }
+}

@@ -12,3 +12,7 @@ polyline.method-plain { stroke-width: 5; opacity: 0.45 }
 /* Every route climbs to the right, so this corner is free. */
 ul { grid-area: 1 / 2; place-self: end; margin: 0 0 0.3rem; padding: 0; list-style: none; text-align: right }
 li { margin: 0; color: var(--method); font-weight: 600 }
+
+@media (forced-colors: active) {
+  polyline.method-plain { opacity: 0.7 }
+}

@@ -58,3 +58,9 @@ small { color: var(--faint); font-size: inherit }
 .legend ul { display: flex; margin: 0; padding: 0; overflow: hidden; border-radius: 4px; background: var(--sheet); color: var(--ink); list-style: none }
 .legend .begins { padding-left: 0.7em }
 .legend li { margin: 0; padding: 0 0.6rem }
+
+@media (forced-colors: active) {
+  /* A theme's own text color might not show on a shade. */
+  :is(.shade-once, .shade-twice, .shade-few):not(.witness) { color: light-dark(black, white) }
+  .shade-unread { color: color-mix(in srgb, var(--ink) 65%, var(--sheet)) }
+}

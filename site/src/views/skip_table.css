@@ -34,3 +34,7 @@ label { display: block; margin: 0; color: inherit; font: inherit; cursor: text }
 .entry:has(.own) { border-color: var(--ink) }
 .own { padding: 0.1em 0.3em; box-shadow: inset 0 1px var(--rule); color: var(--ink); font: 0.7rem / 1.25 var(--font-sans) }
 .own b { display: block }
+
+@media (forced-colors: active) {
+  .blank dd { color: var(--faint) }
+}

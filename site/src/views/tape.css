@@ -118,3 +118,10 @@
 .legend li { display: flex; gap: 0.4rem; align-items: center; margin: 0; color: var(--faint); font-size: 0.82rem }
 .legend span { flex: none }
 .swatch { width: 0.75rem; height: 0.85rem; border-radius: 3px }
+
+@media (forced-colors: active) {
+  .space { color: var(--faint) }
+  .done { opacity: 1 }
+  .done .tile { background: none; color: var(--faint); font-weight: 400 }
+  .jump:not(.latest) { border-color: color-mix(in srgb, var(--method) 70%, var(--sheet)) }
+}
