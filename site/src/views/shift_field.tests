@@ -1,4 +1,4 @@
-import test_tabs { BrowserTab, css, open_blank_tab, role, wait }
+import test_tabs { BrowserTab, css, open_blank_tab, open_tab, role, wait }
 import ../reading { enter_shift, go_to_step, lane_entries, open_with, progress, shown }
 
 with test_tabs
@@ -88,6 +88,24 @@ test "after a click, a Tab, an Enter or an Escape, what's typed replaces the num
   }
 
   expect lane_entries(tab, :horspool, ".entry") == "other 4 G 1 C 5 A 1"
+}
+
+test "a second click in a cell selects its number again" {
+  set_time_limit(120s)
+  tab = open_tab("/")
+  tab.click("Slide the word")
+  for (key, totals) in [("2", "76 reads 37 attempts"), ("3", "70 reads 32 attempts")] {
+    enter_shift(tab, "other", "1")
+    wait(1s)
+    tab.click(other)
+    tab.press(key)
+    tab.press("enter")
+    expect tab.value(other) == key and tab.count(role(:alert)) == 0
+    tab.click("See what was read")
+    wait(100ms)
+    expect shown(tab, :horspool, ":is(.total, .count)") == totals
+    tab.click("Slide the word")
+  }
 }
 
 fn marked(tab: BrowserTab) -> List<Text> { tab.texts(css(".entry:has(.own) :is(dt, .own)")) }
