@@ -108,6 +108,46 @@ test "a second click in a cell selects its number again" {
   }
 }
 
+type Press = click | click_at_edge | click_on_label | double_click | tap
+
+test "whatever was last done in a cell, and however it's pressed, typing replaces its number" {
+  set_time_limit(120s)
+  tab = open_tab("/")
+  tab.set_frame_rate(10)
+  tab.click("Slide the word")
+  press = Press.all[each(0..Press.all.size)]
+  histories: List<List<Text>> = [
+    [],
+    ["tab"],
+    ["left"],
+    ["1"],
+    ["escape"],
+    ["1", "enter"],
+    ["1", "0", "enter"],
+    ["0", "enter"],
+  ]
+  for keys in histories {
+    tab.click(other)
+    for key in keys { tab.press(key) }
+    wait(1s)
+    match press {
+      :click => tab.click(other)
+      :click_at_edge => {
+        tab.point_at(other, 1.0, 1.0)
+        tab.pointer_down()
+        tab.pointer_up()
+      }
+      :click_on_label => tab.click(css(".method-horspool dt", text: "other"))
+      :double_click => tab.double_click(other)
+      :tap => tab.tap(other)
+    }
+
+    tab.press("2")
+    expect tab.value(other) == "2"
+    tab.click(css("h1"))
+  }
+}
+
 fn marked(tab: BrowserTab) -> List<Text> { tab.texts(css(".entry:has(.own) :is(dt, .own)")) }
 
 test "a changed entry is marked, until the book's number is typed or all are put back" {
