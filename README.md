@@ -34,7 +34,7 @@ It's written in Stet, whose pages are experimental, and it has been tried only i
 
 ## Trying your own shift
 
-In "Slide the word", each shift in Horspool's table is a field. Click it, tap it or tab to it, and type. Enter takes the number, and Escape or leaving the cell keeps the old one. Typing there sets off no shortcut.
+In "Slide the word", each shift in Horspool's table is a field. Click it, tap it or tab to it, and what you type replaces its number. Enter takes the number, and Escape or leaving the cell keeps the old one. Typing there sets off no shortcut.
 
 - **A shift is a whole number from 1 to the book's.** Anything else is refused with a sentence that says why, and everything stays as it was.
 - **One that's longer than the book's is refused** because no jump may pass over a match. That holds even if it would miss nothing in this passage: it would in another, and a changed shift stays while the passage is edited.

@@ -7,6 +7,7 @@ input {
   margin: 0;
   padding: 0;
   border: 0;
+  border-radius: 0;
   background: none;
   box-shadow: none;
   color: inherit;

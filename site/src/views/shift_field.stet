@@ -46,6 +46,8 @@ pub view ShiftField(index: Int, shift: Int, book: Entry) {
     on.input={set_draft(value)}
     on.focus={select_number()}
     on.click={select_number()}
+    // Or else a click on a number that's already selected would unselect it, after `on.click`.
+    on.mouseup={event.prevent_default()}
     on.blur={set_draft(none)}
     on.keydown.enter={enter()}
     on.keydown.escape={
