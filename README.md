@@ -110,9 +110,9 @@ No test judges the ordinary colors: the page tests read each element's class, so
 
 ## Other things that you may notice
 
-- Positions count from 0. A character is what a reader would call one, so an accented letter or an emoji counts once, and a soft hyphen, a zero-width space or a direction mark doesn't count at all. Each line break or tab is a space, and spaces in the word count, even at its ends.
+- Positions count from 0. A character is what a reader would call one, so an accented letter or an emoji counts once, and a soft hyphen, a zero-width space or a direction mark doesn't count at all. Each line break, tab or space is one space, so a run of them doesn't match a single one. Spaces in the word count, even at its ends.
 - Case matters unless you tick Ignore case. The letters are then drawn in the lower case in which they're compared.
-- Look-alikes don't match: ’ isn't ', a typed ␣ isn't a space, and a letter with a joiner or an emoji's style selector after it differs from the bare one. Ignore case doesn't equate İ with i, or ß with ss.
+- Look-alikes don't match: ’ isn't ', a typed ␣ isn't a space, and a letter with a vowel sign, a joiner or an emoji's style selector after it differs from the bare one. Ignore case doesn't equate İ with i, or ß with ss.
 - A word can have up to 24 characters, and can't be longer than the passage. Only the first 3,000 characters of a passage are searched, and the page says so.
 - An entry is worked out from its definition, as its staircase shows, and not by the textbook's linear-time method. Building the tables doesn't count toward the comparisons.
 - A read is a comparison. Horspool's look in its table is free, since it has already compared that character.
@@ -124,8 +124,9 @@ No test judges the ordinary colors: the page tests read each element's class, so
 - A click or a tap on a chapter's tab scrolls that chapter into sight, and the arrow keys then step through it.
 - Playing waits while you point at a skip. Changing the passage or the word starts the lesson over. A reload keeps both, and starts over too.
 - After the browser's Back or Forward, the page is just as you left it, or else just as a reload would show it. It's the second if the browser didn't keep the page, or if another visit in that tab has changed the form or set a passage aside. Only a passage that couldn't be saved stays on a kept page either way, since it has no other copy.
-- Picking an example sets your own passage aside, with its word, under a button beside the examples. A word that you tried on an example's passage isn't kept.
-- Passages don't outlast the tab. Closing it forgets them, and the choice of table.
+- Picking an example sets your own passage aside, with its word, under a button beside the examples. Each edited version that's set aside gets a button of its own. A word that you tried on an example's passage isn't kept.
+- Passages don't outlast the tab. Closing it forgets them, and the choice of table. A passage of millions of characters may not even outlast a reload, and the page then says that it couldn't save.
+- In a window that's 360 pixels wide, Next skip may move to another line as the counts grow. At 320, the page scrolls sideways.
 
 ## The code
 

@@ -1,5 +1,7 @@
 # Reviews
 
+Bugs 1 to 3 below have been fixed, and the owner has settled the questions. README.md says what holds today.
+
 ## 2027-01-08, of b9dfdce
 
 I built the page and used it in headless Chromium 156, with a mouse, a keyboard and an emulated touch screen. I had no real phone, other browser or screen reader.
