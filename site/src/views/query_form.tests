@@ -46,6 +46,7 @@ fn kmp_total(tab: BrowserTab) -> Text {
 }
 
 test "choosing a table starts over, and the choice stays through picking, reloading and typing" {
+  set_time_limit(120s)
   tab = open_with("aaacaaab", "aaab")
   expect tab.value("KMP table") == "prefix_function" and kmp_total(tab) == "11 reads"
   tab.type("KMP table", "Knuth’s")

@@ -130,6 +130,9 @@ test "in any window, however it's scrolled, no button moves as a press changes t
       press(tab, control, pointer)
       expect tab.value("Progress") != "{lesson.index_of(frame)}"
       expect button_places(tab) == before
+
+      // A test's window hides its scrollbar, which would move them sideways if it came and went.
+      expect tab.bounding_box(css("main")).height > F64(height)
     }
   }
 }
