@@ -56,6 +56,6 @@ hgroup p { margin: 0; color: var(--faint); font-size: 0.9rem }
 
   .panel, .legend, mark { forced-color-adjust: none }
   .panel { --foreground: var(--ink); --muted-foreground: var(--faint); --border: var(--rule); --ring: var(--ink) }
-  .panel button:not(.plain) { forced-color-adjust: auto }
+  .panel :is(select, button:not(.plain)) { forced-color-adjust: auto }
   .panel button.plain { border: 0 }
 }
