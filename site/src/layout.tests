@@ -85,8 +85,10 @@ test "at any width, the tapes stay still while a skip is explained" {
 test "on a phone, the position numbers are big enough to read, apart, and over their characters" {
   set_time_limit(120s)
   (word_size, text_size, spacing) = each((24, 60, 5), (24, 3000, 5), (4, 3000, 5), (4, 1000, 1))
-  tab = Sample { passage: "-".repeat(text_size), word: "a".repeat(word_size) }.open()
-  tab.resize(360, 740)
+  tab = Sample { passage: "-".repeat(text_size), word: "a".repeat(word_size) }.open_at_size(
+    360,
+    740,
+  )
   reading.go_to_step(tab, text_size - word_size)
   wait(1s)
   labels = css(".method-plain .index span")

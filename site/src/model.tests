@@ -1,7 +1,7 @@
 // What the page ought to show, worked out from the textbook's searches and not from the rules.
 import test_tabs { BrowserTab }
 import ./examples
-import ./reading { open_with }
+import ./reading { open_with, try_shift }
 import ./rules/tables { KmpTable, Method }
 import ./rules/textbook
 
@@ -35,11 +35,13 @@ pub fn Sample.open(self) -> BrowserTab {
   tab = open_with("", @word)
   if @kmp_table == :knuth { tab.type("KMP table", "Knuth’s") }
   tab.paste("Passage", @passage)
-  for (label, shift) in @changed {
-    tab.click("Slide the word")
-    reading.enter_shift(tab, visible(label), "{shift}")
-  }
+  for (label, shift) in @changed { try_shift(tab, visible(label), "{shift}") }
+  tab
+}
 
+pub fn Sample.open_at_size(self, width: Int, height: Int) -> BrowserTab {
+  tab = @open()
+  tab.resize(width, height)
   tab
 }
 

@@ -2,7 +2,7 @@
 // still be seen and reached.
 import test_tabs { BrowserTab, css, wait }
 import ./model { Sample }
-import ./reading { center, progress }
+import ./reading { center, progress, see_results }
 import ./rules/tables { Method }
 
 with test_tabs
@@ -12,20 +12,13 @@ const tall = Sample { passage: "the quick brown fox ".repeat(75), word: "fox" }
 // The panels are side by side in the first, and one above another in the rest.
 const windows = [(1366, 650), (700, 540), (390, 740)]
 
-fn open_tall_results(width: Int, height: Int) -> BrowserTab {
-  tab = tall.open()
-  tab.resize(width, height)
-  tab.click("See what was read")
-  tab
-}
-
 fn character(method: Method, position: Int) -> Text {
   css(".method-{method.name} .passage span:nth-of-type({position + 1})")
 }
 
 test "a pointer that rests at a character's corner gets a story that stays still" {
   set_time_limit(120s)
-  tab = open_tall_results(1366, 650)
+  tab = see_results(tall.open_at_size(1366, 650))
   tab.click(character(:plain, 130))
   (page, box) = (tab.bounding_box(css("main")), tab.bounding_box(character(:plain, 251)))
   tab.point_at(css("main"), box.x + 7.8 - page.x, box.y - 0.94 - page.y)
@@ -38,7 +31,7 @@ type Upheaval = scroll | resize | redraw
 
 test "whatever moves under a resting pointer, the keyboard keeps its place" {
   set_time_limit(120s)
-  tab = open_tall_results(1366, 650)
+  tab = see_results(tall.open_at_size(1366, 650))
   for upheaval in Upheaval.all {
     tab.click(character(:plain, 130))
     tab.press("right")
@@ -71,7 +64,7 @@ fn glide_and_click(tab: BrowserTab, from: (F64, F64), to: (F64, F64)) {
 
 test "a mouse can cross the passage to See that step" {
   set_time_limit(120s)
-  tab = open_tall_results(1366, 650)
+  tab = see_results(tall.open_at_size(1366, 650))
   tab.click(character(:kmp, 49))
   glide_and_click(tab, center(tab, css(".pointed")), center(tab, "See that step"))
   expect progress(tab) == "Step 50 of 1,648"
@@ -80,7 +73,7 @@ test "a mouse can cross the passage to See that step" {
 test "in any window, a mouse can follow each method's character to the step that settled it" {
   set_time_limit(240s)
   (width, height) = windows[each(0..windows.size)]
-  tab = open_tall_results(width, height)
+  tab = see_results(tall.open_at_size(width, height))
   for run in tall.runs() {
     position = 130 + 300 * Int(run.method)
     tab.click(character(run.method, position))
@@ -104,7 +97,7 @@ fn is_character_in_sight(tab: BrowserTab, height: Int) -> Bool {
 
 test "the page scrolls when the arrow keys pass the last line in sight" {
   set_time_limit(120s)
-  tab = open_tall_results(1366, 650)
+  tab = see_results(tall.open_at_size(1366, 650))
   tab.click(character(:plain, 0))
   floor = tab.bounding_box(css(".caption:has(span)")).y
   in_sight =
@@ -116,7 +109,7 @@ test "the page scrolls when the arrow keys pass the last line in sight" {
 
 test "on a phone, See that step shows the step" {
   set_time_limit(120s)
-  tab = open_tall_results(390, 740)
+  tab = see_results(tall.open_at_size(390, 740))
   tab.click(character(:plain, 1000))
   tab.click("See that step")
   expect is_in_sight(tab, ".lane.method-plain", 740.0)
@@ -125,7 +118,7 @@ test "on a phone, See that step shows the step" {
 test "in any window, whatever the keyboard goes to is in sight, wherever the page was scrolled" {
   set_time_limit(240s)
   (width, height) = windows[each(0..windows.size)]
-  tab = open_tall_results(width, height)
+  tab = see_results(tall.open_at_size(width, height))
   tab.click(character(:kmp, 700))
   for (away, arrow) in [("home", "right"), ("end", "left")] {
     tab.press(away)
@@ -152,8 +145,7 @@ test "in any window, whatever the keyboard goes to is in sight, wherever the pag
 test "on a phone, tabbing to a skip shows its sentence even above KMP's tallest table" {
   set_time_limit(120s)
   word = "abcdefghijklmnopqrstuvwx"
-  tab = Sample { passage: word + word, word }.open()
-  tab.resize(360, 640)
+  tab = Sample { passage: word + word, word }.open_at_size(360, 640)
   reading.go_to_step(tab, 24)
   tab.focus("Scroll Knuth–Morris–Pratt")
   for key in ["shift+tab", "end", "shift+tab"] {
@@ -168,7 +160,7 @@ test "on a phone, tabbing to a skip shows its sentence even above KMP's tallest 
 test "in any window, an attempt is in sight as the keyboard goes to it, and then so is its lane" {
   set_time_limit(240s)
   (width, height) = windows[each(0..windows.size)]
-  tab = open_tall_results(width, height)
+  tab = see_results(tall.open_at_size(width, height))
   expect not tab.overflows_horizontally(css(".attempts :is(.rows, th, td)"))
   tab.focus("Attempts by Knuth–Morris–Pratt")
   for key in ["ctrl+end", "pageup", "pageup", "up"] {

@@ -34,10 +34,16 @@ pub fn drawn_at(tab: BrowserTab, method: Method, selector: Str) -> Int? {
   (try style.strip_prefix("--at:")).replace(";", "").trim().to_int()
 }
 
-pub fn open_results(passage: Str, word: Str) -> BrowserTab {
-  tab = open_with(passage, word)
+// This returns the same tab, so that it can be wrapped around opening one or reading one.
+pub fn see_results(tab: BrowserTab) -> BrowserTab {
   tab.click("See what was read")
   tab
+}
+
+// From any chapter, this goes to Horspool's lane and enters a shift there.
+pub fn try_shift(tab: BrowserTab, label: Str, typed: Str) {
+  tab.click("Slide the word")
+  enter_shift(tab, label, typed)
 }
 
 pub fn enter_shift(tab: BrowserTab, label: Str, typed: Str) {

@@ -1,6 +1,6 @@
 import test_tabs { BrowserTab, css, wait }
 import ../model { Sample }
-import ../reading { drawn_at, progress, shown }
+import ../reading { drawn_at, progress, see_results, shown }
 import ../rules/tables { KmpTable, Method }
 
 with test_tabs
@@ -8,19 +8,12 @@ with test_tabs
 const short = Sample { passage: "aaacaaab", word: "aaab", kmp_table: :knuth }
 const kmp_list = "Attempts by Knuth–Morris–Pratt"
 
-fn open_attempts(sample: Sample) -> BrowserTab {
-  tab = sample.open()
-  tab.click("See what was read")
-  wait(100ms)
-  tab
-}
-
 fn rows(tab: BrowserTab, method: Method) -> List<Text> {
   tab.texts(css(".method-{method.name} tbody tr"))
 }
 
 test "each method lists its attempts under the five headings" {
-  tab = open_attempts(short)
+  tab = see_results(short.open())
   expect shown(tab, :kmp, "th") == "Position Comparisons Result Entry Shift"
   expect rows(tab, :kmp) == ["0 4 failed at 3 3 1", "1 1 failed at 3 2 3", "4 4 match 4 4"]
   expect tab.texts(css(".count")) == ["5 attempts", "3 attempts", "2 attempts"]
@@ -30,7 +23,7 @@ test "each method lists its attempts under the five headings" {
 }
 
 test "a click on any cell goes to that attempt's first comparison, paused" {
-  tab = open_attempts(short)
+  tab = see_results(short.open())
   tab.click(css(".method-kmp tbody tr:nth-of-type(3) td:nth-child({each(1..6)}) button"))
   wait(10s)
   expect progress(tab) == "Step 6 of 14" and drawn_at(tab, :kmp, ".word") == 4
@@ -38,7 +31,7 @@ test "a click on any cell goes to that attempt's first comparison, paused" {
 
 test "the keyboard can choose every row, and then step on from there" {
   set_time_limit(120s)
-  tab = open_attempts(short)
+  tab = see_results(short.open())
   for run in short.runs() {
     for row, cells in run.attempts() {
       tab.focus("Attempts by {methods.title(run.method)}")
@@ -55,7 +48,7 @@ test "the keyboard can choose every row, and then step on from there" {
 }
 
 test "after a click or a tap on a row, the arrows step on, even if a field had the focus" {
-  tab = open_attempts(short)
+  tab = see_results(short.open())
   tab.focus("Passage")
   row = css(".method-kmp tbody tr:nth-of-type(3)")
   if each(true, false) { tab.click(row) } else { tab.tap(row) }
@@ -64,7 +57,7 @@ test "after a click or a tap on a row, the arrows step on, even if a field had t
 }
 
 test "in a list, Left doesn't step back out of the chapter" {
-  tab = open_attempts(short)
+  tab = see_results(short.open())
   for key in ["left", "right", "left"] { tab.press_in(kmp_list, key) }
   expect progress(tab) == "Finished"
 }
@@ -72,7 +65,7 @@ test "in a list, Left doesn't step back out of the chapter" {
 test "the longest lists take little room and one Tab, and their last row can be copied and chosen" {
   set_time_limit(240s)
   kmp_table = each(KmpTable.prefix_function, KmpTable.knuth)
-  tab = open_attempts(Sample { passage: "a".repeat(3001), word: "a".repeat(24), kmp_table })
+  tab = see_results(Sample { passage: "a".repeat(3001), word: "a".repeat(24), kmp_table }.open())
   expect tab.bounding_box(css(".attempts")).height < 600.0 and tab.count(css(".attempts tr")) < 200
   expect tab.texts(css(".count")) == List.filled(3, "2,977 attempts")
 
@@ -95,7 +88,7 @@ test "the longest lists take little room and one Tab, and their last row can be 
 
 test "after scrolling, a slow click chooses the row under the pointer, even at the list's edge" {
   set_time_limit(120s)
-  tab = open_attempts(Sample { passage: "-".repeat(200), word: "a" })
+  tab = see_results(Sample { passage: "-".repeat(200), word: "a" }.open())
   list = css(".method-kmp .rows")
   for y in [36.0, 150.0, 357.0] {
     tab.scroll_by(list, 0.0, 2000.0)
@@ -113,7 +106,7 @@ test "after scrolling, a slow click chooses the row under the pointer, even at t
 
 test "Copy attempts copies the headings and that method's rows, and says so" {
   kmp_table = each(KmpTable.prefix_function, KmpTable.knuth)
-  tab = open_attempts(Sample { passage: "bananana", word: "anana", kmp_table })
+  tab = see_results(Sample { passage: "bananana", word: "anana", kmp_table }.open())
   expect tab.texts(css(".copying button")) == List.filled(3, "Copy attempts")
   tab.click(css(".method-kmp .copying button"))
   expect tab.copied()
@@ -132,7 +125,7 @@ RefusingCopier is Copier {
 }
 
 test "the page says when the browser won't copy" with Copier = RefusingCopier {} {
-  tab = open_attempts(short)
+  tab = see_results(short.open())
   tab.click(css(".method-kmp .copying button"))
   wait(1m)
   expect shown(tab, :kmp, ".copying span") == "The browser didn’t allow it."

@@ -1,6 +1,6 @@
 import random
 import test_tabs { BrowserTab, css, open_blank_tab, open_tab, wait }
-import ../reading { open_with, progress, shown }
+import ../reading { open_with, progress, see_results, shown }
 
 with test_tabs
 
@@ -40,33 +40,33 @@ test "a passage comes back even when the browser's storage is full" {
   expect tab.value("Passage") == "My own passage"
 }
 
-fn kmp_total(tab: BrowserTab) -> Text {
-  tab.click("See what was read")
-  shown(tab, :kmp, ".total")
-}
-
 test "choosing a table starts over, and the choice stays through picking, reloading and typing" {
   set_time_limit(120s)
   tab = open_with("aaacaaab", "aaab")
-  expect tab.value("KMP table") == "prefix_function" and kmp_total(tab) == "11 reads"
+  expect tab.value("KMP table") == "prefix_function"
+  expect shown(see_results(tab), :kmp, ".total") == "11 reads"
   tab.type("KMP table", "Knuth’s")
-  expect progress(tab) == "Entry 1 of 5" and kmp_total(tab) == "9 reads"
+  expect progress(tab) == "Entry 1 of 5"
+  expect shown(see_results(tab), :kmp, ".total") == "9 reads"
 
   tab.click("A spell")
   tab.reload()
   expect tab.texts(css(".examples [aria-pressed=true]")) == ["A spell"]
-  expect tab.value("KMP table") == "knuth" and kmp_total(tab) == "103 reads"
+  expect tab.value("KMP table") == "knuth"
+  expect shown(see_results(tab), :kmp, ".total") == "103 reads"
   tab.type("KMP table", "Prefix function")
-  expect kmp_total(tab) == "104 reads"
+  expect shown(see_results(tab), :kmp, ".total") == "104 reads"
   tab.click("Your passage")
-  expect tab.value("KMP table") == "prefix_function" and kmp_total(tab) == "11 reads"
+  expect tab.value("KMP table") == "prefix_function"
+  expect shown(see_results(tab), :kmp, ".total") == "11 reads"
 
   tab.type("KMP table", "Knuth’s")
   tab.type("Passage", "GCATCGCAGAGAGTATACAGTACG")
   tab.type("Word to find", "GCAGAGAG")
-  expect tab.value("KMP table") == "knuth" and kmp_total(tab) == "18 reads"
+  expect tab.value("KMP table") == "knuth"
+  expect shown(see_results(tab), :kmp, ".total") == "18 reads"
   tab.type("KMP table", "Prefix function")
-  expect kmp_total(tab) == "19 reads"
+  expect shown(see_results(tab), :kmp, ".total") == "19 reads"
 }
 
 test "choosing a table stops the playing, and leaves other tabs alone" {
@@ -83,7 +83,8 @@ test "a tab that was saved before there was a choice keeps its passages, and get
   tab.store(:tab, "query", `{"passage":"aaacaaab","word":"aaab","ignores_case":false}`)
   tab.store(:tab, "aside", `[{"passage":"Earlier","word":"e","ignores_case":true}]`)
   tab.visit("/")
-  expect tab.value("KMP table") == "prefix_function" and kmp_total(tab) == "11 reads"
+  expect tab.value("KMP table") == "prefix_function"
+  expect shown(see_results(tab), :kmp, ".total") == "11 reads"
   tab.click("Your passage")
   expect tab.value("Passage") == "Earlier"
 }

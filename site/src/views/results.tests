@@ -1,12 +1,12 @@
-import test_tabs { BrowserTab, css, wait }
+import test_tabs { css }
 import ../model { Sample, samples }
-import ../reading { enter_shift, open_results, shown }
+import ../reading { open_with, see_results, shown, try_shift }
 import ../rules/tables { KmpTable }
 
 with test_tabs
 
 test "the scoreboard adds up each method's work" {
-  tab = open_results("abxabcz", "abc")
+  tab = see_results(open_with("abxabcz", "abc"))
   expect tab.texts(css(".extent"))
     == ["The passage has 7 characters, and 5 positions to try or skip."]
   expect tab.texts(css(".summary tbody tr > *")).chunks(5).map(row => row.join(" "))
@@ -16,8 +16,7 @@ test "the scoreboard adds up each method's work" {
 test "the longest passage's scoreboard has commas, and is seen without scrolling" {
   set_time_limit(120s)
   kmp_table = each(KmpTable.prefix_function, KmpTable.knuth)
-  tab = Sample { passage: "a".repeat(3001), word: "a".repeat(24), kmp_table }.open()
-  tab.click("See what was read")
+  tab = see_results(Sample { passage: "a".repeat(3001), word: "a".repeat(24), kmp_table }.open())
   expect tab.texts(css(".summary tbody tr")) == [
     "Plain search 71,448 2,977 0 0",
     "Knuth–Morris–Pratt 3,000 2,977 0 0",
@@ -33,7 +32,7 @@ test "the longest passage's scoreboard has commas, and is seen without scrolling
 }
 
 test "the chart follows each method's reads" {
-  tab = open_results("abxabcz", "abc")
+  tab = see_results(open_with("abxabcz", "abc"))
   expect tab.attribute(css("polyline.method-plain"), "points") == "1,0 3,2 4,1 5,2 6,3 8,5 9,4"
   expect tab.attribute(css("polyline.method-kmp"), "points") == "1,0 3,2 4,2 5,3 7,5"
   expect tab.attribute(css("polyline.method-horspool"), "points") == "1,2 2,5 4,3"
@@ -44,8 +43,7 @@ test "the chart follows each method's reads" {
 test "each sample's scoreboard and chart are the textbook's" {
   set_time_limit(120s)
   sample = samples[each(0..samples.size)]
-  tab = sample.open()
-  tab.click("See what was read")
+  tab = see_results(sample.open())
   runs = sample.runs()
   cells = tab.texts(css(".summary tbody tr > *"))
   for row, run in runs {
@@ -76,17 +74,11 @@ test "each sample's scoreboard and chart are the textbook's" {
       + "and {runs[0].room().with_commas()} positions to try or skip."
 }
 
-fn see_results_with(tab: BrowserTab, label: Str, shift: Str) {
-  tab.click("Slide the word")
-  enter_shift(tab, label, shift)
-  tab.click("See what was read")
-  wait(100ms)
-}
-
 test "every result follows a changed shift, and the scoreboard gives the book's count too" {
   set_time_limit(120s)
-  tab = open_results("GCATCGCAGAGAGTATACAGTACG", "GCAGAGAG")
-  see_results_with(tab, "other", "3")
+  tab = see_results(open_with("GCATCGCAGAGAGTATACAGTACG", "GCAGAGAG"))
+  try_shift(tab, "other", "3")
+  tab.click("See what was read")
   expect tab.texts(css(".summary tbody tr > :nth-child(2)")) == ["30", "19", "25"]
   expect tab.texts(css(".summary tbody tr"))[2] == "Boyer–Moore–Horspool 25 10 7 9"
   expect tab.texts(css(".remark"))
@@ -115,12 +107,15 @@ test "every result follows a changed shift, and the scoreboard gives the book's 
 
 test "changes add up, and the scoreboard's remark goes with the last of them" {
   set_time_limit(120s)
-  tab = open_results("GCATCGCAGAGAGTATACAGTACG", "GCAGAGAG")
-  see_results_with(tab, "other", "3")
-  see_results_with(tab, "G", "1")
+  tab = see_results(open_with("GCATCGCAGAGAGTATACAGTACG", "GCAGAGAG"))
+  try_shift(tab, "other", "3")
+  tab.click("See what was read")
+  try_shift(tab, "G", "1")
+  tab.click("See what was read")
   expect shown(tab, :horspool, "td:first-child") == "0 1 2 3 4 5 6 9 10 16"
   expect shown(tab, :horspool, ".total") == "24 reads"
-  see_results_with(tab, "other", "8")
+  try_shift(tab, "other", "8")
+  tab.click("See what was read")
   expect shown(tab, :horspool, ".total") == "22 reads" and tab.count(css(".remark")) == 1
   for label in ["Slide the word", "Book’s shifts", "See what was read"] { tab.click(label) }
   expect shown(tab, :horspool, ".total") == "21 reads" and tab.count(css(".remark")) == 0

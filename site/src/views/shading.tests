@@ -1,6 +1,6 @@
 import test_tabs { BrowserTab, css }
 import ../model { Run, samples }
-import ../reading { open_results, shown }
+import ../reading { open_with, see_results, shown }
 import ../rules/tables { Method }
 
 with test_tabs
@@ -22,7 +22,7 @@ fn shades(tab: BrowserTab, method: Method, size: Size) -> Text {
 }
 
 test "the shading shows how often each method read each character" {
-  tab = open_results("ababxabab", "abab")
+  tab = see_results(open_with("ababxabab", "abab"))
   expect shades(tab, :plain, 9) == "1 2 2 3–4 2 1 1 1 1"
   expect shades(tab, :kmp, 9) == "1 1 1 1 2 1 1 1 1"
   expect shades(tab, :horspool, 9) == "1 1 1 1 1 3–4 2 1 1"
@@ -30,19 +30,19 @@ test "the shading shows how often each method read each character" {
 }
 
 test "the darkest and lightest shades go to the counts that the legend gives them" {
-  tab = open_results("a".repeat(18), "aaaaaaaab")
+  tab = see_results(open_with("a".repeat(18), "aaaaaaaab"))
   expect shades(tab, :plain, 9) == "1 2 3–4 3–4 5–8 5–8 5–8 5–8 9+"
   expect shades(tab, :horspool, 9) == "never ".repeat(8) + "1"
 }
 
 test "all three list the same matches, overlapping ones too" {
-  tab = open_results("bananas, ana!", "ana")
+  tab = see_results(open_with("bananas, ana!", "ana"))
   expect tab.texts(css(".shading .found")) == List.filled(3, "3 matches, at 1, 3, 9")
   expect shown(tab, :horspool, ".matched") == "a n a n a a n a"
 }
 
 test "each of two overlapping matches is marked where it begins" {
-  tab = reading.open_with("bananana", "anana")
+  tab = open_with("bananana", "anana")
   tab.type("KMP table", each("Prefix function", "Knuth’s"))
   tab.click("See what was read")
   expect tab.count(css(".passage .begins")) == 6
@@ -56,8 +56,7 @@ test "each of two overlapping matches is marked where it begins" {
 test "a long list of matches says how many more there are, and opens to show them" {
   set_time_limit(120s)
   count = each(20, 21, 1100)
-  tab = model.Sample { passage: "a".repeat(count), word: "a" }.open()
-  tab.click("See what was read")
+  tab = see_results(model.Sample { passage: "a".repeat(count), word: "a" }.open())
   positions = List.filled_by(count, position => "{position}")
   first = "{count.with_commas()} matches, at {positions[..20].join(", ")}"
   if count == 20 {
@@ -71,13 +70,13 @@ test "a long list of matches says how many more there are, and opens to show the
 }
 
 test "a word that isn't there has no matches" {
-  tab = open_results("bananas", "nab")
+  tab = see_results(open_with("bananas", "nab"))
   expect tab.texts(css(".shading .found")) == List.filled(3, "No matches")
   expect tab.count(css(".passage .matched")) == 0
 }
 
 test "pointing at a character tells what became of it" {
-  tab = open_results("abxabc", "abc")
+  tab = see_results(open_with("abxabc", "abc"))
   stories = [
     (0, "“a” at 0 was never read. The word was tried here, and failed on “x” at 2."),
     (3, "“a” at 3 was read once. A match begins here."),
@@ -97,7 +96,7 @@ test "pointing at a character tells what became of it" {
 }
 
 test "a character can be kept, left by the arrow keys, and followed back to its step" {
-  tab = open_results("abxabc", "abc")
+  tab = see_results(open_with("abxabc", "abc"))
   tab.click(css(character(:kmp, 1)))
   tab.hover(css("h1"))
   tab.press("right")
@@ -109,8 +108,7 @@ test "a character can be kept, left by the arrow keys, and followed back to its 
 test "each sample's matches and total of reads are the textbook's" {
   set_time_limit(120s)
   sample = samples[each(0..samples.size)]
-  tab = sample.open()
-  tab.click("See what was read")
+  tab = see_results(sample.open())
   for run in sample.runs() {
     matches = run.matches()
     positions = matches.map(start => "{start}").join(", ")
@@ -122,7 +120,7 @@ test "each sample's matches and total of reads are the textbook's" {
 
 test "a match at the very end of the longest passage is listed at its position" {
   set_time_limit(120s)
-  tab = reading.open_with("", "ab")
+  tab = open_with("", "ab")
   tab.paste("Passage", "-".repeat(100) + "ab" + "-".repeat(2896) + "abab")
   tab.click("See what was read")
   expect tab.texts(css(".shading .found")) == List.filled(3, "2 matches, at 100, 2998")
@@ -131,8 +129,7 @@ test "a match at the very end of the longest passage is listed at its position" 
 test "each sample's characters are shaded and underlined as the textbook reads them" {
   set_time_limit(120s)
   sample = samples[each(0..samples.size)]
-  tab = sample.open()
-  tab.click("See what was read")
+  tab = see_results(sample.open())
   for run in sample.runs() {
     (counts, matches) = (run.reads(), run.matches())
     for (shade, least, most) in [
@@ -167,8 +164,7 @@ fn letters_where(run: Run, is_wanted: fn(Int) -> Bool) -> Text {
 
 test "far into a passage, pointing tells the textbook's story and lights the character to blame" {
   set_time_limit(120s)
-  tab = model.large.open()
-  tab.click("See what was read")
+  tab = see_results(model.large.open())
   for run in model.large.runs() {
     for position in [10, 29, 1336] {
       tab.hover(css(character(run.method, position)))
@@ -186,7 +182,7 @@ test "far into a passage, pointing tells the textbook's story and lights the cha
 }
 
 test "a word is found even if it was pasted with a soft hyphen inside" {
-  tab = reading.open_with("", "banana")
+  tab = open_with("", "banana")
   tab.paste("Passage", "a ba\u{ad}nana")
   tab.click("See what was read")
   expect tab.texts(css(".shading .found")) == List.filled(3, "1 match, at 2")

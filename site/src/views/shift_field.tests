@@ -1,5 +1,5 @@
 import test_tabs { BrowserTab, css, open_blank_tab, open_tab, role, wait }
-import ../reading { enter_shift, go_to_step, lane_entries, open_with, progress, shown }
+import ../reading { enter_shift, go_to_step, lane_entries, open_with, progress, see_results, shown }
 
 with test_tabs
 
@@ -101,9 +101,7 @@ test "a second click in a cell selects its number again" {
     tab.press(key)
     tab.press("enter")
     expect tab.value(other) == key and tab.count(role(:alert)) == 0
-    tab.click("See what was read")
-    wait(100ms)
-    expect shown(tab, :horspool, ":is(.total, .count)") == totals
+    expect shown(see_results(tab), :horspool, ":is(.total, .count)") == totals
     tab.click("Slide the word")
   }
 }
