@@ -1,5 +1,5 @@
-import test_tabs { css, open_blank_tab, open_tab, role, wait }
-import ./reading { open_with, shown }
+import test_tabs { css, open_tab, role, wait }
+import ./reading { open_window, open_with, shown }
 import ./views/stage { Chapter }
 
 with test_tabs
@@ -84,10 +84,7 @@ test "every chapter fits a phone, even with the longest word" {
 
 test "a tap explains a skip, and the clash is drawn right under its character" {
   set_time_limit(120s)
-  tab = open_blank_tab()
-  tab.add_touch_screen()
-  tab.resize(390, 800)
-  tab.visit("/")
+  tab = open_window(390, 800, :finger)
   tab.tap("Slide the word")
   tab.tap("Why was position 2 skipped?")
   wait(1s)

@@ -1,14 +1,10 @@
 // The drawings make their point by lining things up, so these tests measure them in Chromium.
-import test_tabs { BrowserTab, css, wait }
+import test_tabs { css, wait }
 import ./model { Sample }
-import ./reading { open_at_step, open_with }
+import ./reading { center, open_at_step, open_with, skip_button }
+import ./rules/tables { Method }
 
 with test_tabs
-
-fn middle(tab: BrowserTab, selector: Str) -> F64 {
-  box = tab.bounding_box(css(selector))
-  box.x + box.width / 2.0
-}
 
 fn is_near(a: F64, b: F64) -> Bool { (a - b).abs() < 1.0 }
 
@@ -17,9 +13,12 @@ test "each clash in a staircase is under the clue that it contradicts" {
   word = each("word", "abcdefghijklmnopqrstuvwx")
   tab = open_with("a wordy passage, and a long one", word)
   wait(2s)
-  clue = middle(tab, ".method-horspool .known")
+  clue = center(tab, css(".method-horspool .known")).x
   for rung in 3..=word.size + 1 {
-    expect is_near(middle(tab, ".method-horspool .rung:nth-child({rung}) .mark-differs"), clue)
+    expect is_near(
+      center(tab, css(".method-horspool .rung:nth-child({rung}) .mark-differs")).x,
+      clue,
+    )
   }
 }
 
@@ -29,14 +28,17 @@ test "far into a passage, the comparison is in view and the arc ends where the w
   // Horspool is at 70, and is about to jump to 75, where the match is.
   tab = open_at_step("-".repeat(75) + "seven", "seven", 15)
   wait(1s)
-  compared = middle(tab, ".method-horspool .column .compared")
+  compared = center(tab, css(".method-horspool .column .compared")).x
   tape = tab.bounding_box(css(".method-horspool .tape"))
   expect tape.x < compared < tape.x + tape.width
-  expect is_near(middle(tab, ".method-horspool .word .compared"), compared)
+  expect is_near(center(tab, css(".method-horspool .word .compared")).x, compared)
 
   arc = tab.bounding_box(css(".method-horspool .latest"))
-  expect is_near(arc.x, middle(tab, ".method-horspool .word .tile:first-child"))
-  expect is_near(arc.x + arc.width, middle(tab, ".method-horspool .column:has(.compared) + *"))
+  expect is_near(arc.x, center(tab, css(".method-horspool .word .tile:first-child")).x)
+  expect is_near(
+    arc.x + arc.width,
+    center(tab, css(".method-horspool .column:has(.compared) + *")).x,
+  )
 }
 
 test "the longest arc spans its whole jump, and a skip's clash is under its character" {
@@ -45,9 +47,9 @@ test "the longest arc spans its whole jump, and a skip's clash is under its char
   tab.click("Why was position 12 skipped?")
   wait(1s)
   arc = tab.bounding_box(css(".method-horspool .latest"))
-  expect is_near(arc.x, middle(tab, ".method-horspool .column:nth-child(1)"))
-  expect is_near(arc.x + arc.width, middle(tab, ".method-horspool .column:nth-child(25)"))
-  expect is_near(middle(tab, ".phantom .compared"), middle(tab, ".witness .tile"))
+  expect is_near(arc.x, center(tab, css(".method-horspool .column:nth-child(1)")).x)
+  expect is_near(arc.x + arc.width, center(tab, css(".method-horspool .column:nth-child(25)")).x)
+  expect is_near(center(tab, css(".phantom .compared")).x, center(tab, css(".witness .tile")).x)
 }
 
 test "in a narrow window, a pointer on a skip's dot keeps its explanation" {
@@ -69,14 +71,14 @@ test "at any width, the tapes stay still while a skip is explained" {
     tab.resize(width, 3000)
     tab.focus("Step")
     before = tab.bounding_boxes(css(".tape"))
-    for method in ["kmp", "horspool"] {
-      tab.focus(css(".method-{method} [aria-label='Why was position 12 skipped?']"))
+    for method in [Method.kmp, Method.horspool] {
+      tab.focus(skip_button(method, 12))
       expect tab.count(css(".phantom")) == 1
       expect tab.bounding_boxes(css(".tape")) == before
 
       // Nor does the sentence run into the table.
       sentence = tab.bounding_box(css(".narration mark"))
-      table = tab.bounding_box(css(".method-{method} .skip-table"))
+      table = tab.bounding_box(css(".method-{method.name} .skip-table"))
       expect sentence.x + sentence.width <= table.x or sentence.y + sentence.height <= table.y
     }
   }
@@ -103,7 +105,7 @@ test "on a phone, the position numbers are big enough to read, apart, and over t
 
   first = reading.drawn_at(tab, :plain, ".column:first-child") else panic("the tape has no columns")
   tile = ".method-plain .column:nth-child({numbers[0] - first + 1}) .tile"
-  expect is_near(boxes[0].x + boxes[0].width / 2.0, middle(tab, tile))
+  expect is_near(boxes[0].x + boxes[0].width / 2.0, center(tab, css(tile)).x)
 
   // A tile stays in line whether it has a number or not.
   tiles = tab.bounding_boxes(css(".method-plain .column .tile"))

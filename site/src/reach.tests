@@ -2,8 +2,7 @@
 // still be seen and reached.
 import test_tabs { BrowserTab, css, wait }
 import ./model { Sample }
-import ./reading { center, progress, see_results }
-import ./rules/tables { Method }
+import ./reading { Point, center, character, progress, see_results }
 
 with test_tabs
 
@@ -11,10 +10,6 @@ const tall = Sample { passage: "the quick brown fox ".repeat(75), word: "fox" }
 
 // The panels are side by side in the first, and one above another in the rest.
 const windows = [(1366, 650), (700, 540), (390, 740)]
-
-fn character(method: Method, position: Int) -> Text {
-  css(".method-{method.name} .passage span:nth-of-type({position + 1})")
-}
 
 test "a pointer that rests at a character's corner gets a story that stays still" {
   set_time_limit(120s)
@@ -50,11 +45,11 @@ test "whatever moves under a resting pointer, the keyboard keeps its place" {
 }
 
 // A hand passes over what lies between two points, where `click` would jump.
-fn glide_and_click(tab: BrowserTab, from: (F64, F64), to: (F64, F64)) {
+fn glide_and_click(tab: BrowserTab, from: Point, to: Point) {
   page = tab.bounding_box(css("main"))
   for step in 1..=6 {
     part = F64(step) / 6.0
-    (x, y) = (from.0 + (to.0 - from.0) * part, from.1 + (to.1 - from.1) * part)
+    (x, y) = (from.x + (to.x - from.x) * part, from.y + (to.y - from.y) * part)
     tab.point_at(css("main"), x - page.x, y - page.y)
   }
 

@@ -1,11 +1,22 @@
 // Helpers for the page tests.
-import test_tabs { BrowserTab, css, open_tab }
+import test_tabs { BrowserTab, css, open_blank_tab, open_tab }
 import ./rules/tables { Method }
 
 pub fn open_with(passage: Str, word: Str) -> BrowserTab {
   tab = open_tab("/")
   tab.type("Passage", passage)
   tab.type("Word to find", word)
+  tab
+}
+
+pub type Pointer = mouse | finger
+
+// A touch screen has to be there before the page loads.
+pub fn open_window(width: Int, height: Int, pointer: Pointer) -> BrowserTab {
+  tab = open_blank_tab()
+  if pointer == :finger { tab.add_touch_screen() }
+  tab.resize(width, height)
+  tab.visit("/")
   tab
 }
 
@@ -59,7 +70,21 @@ pub fn lane_entries(tab: BrowserTab, method: Method, selector: Str) -> Text {
     .join(" ")
 }
 
-pub fn center(tab: BrowserTab, target: Str) -> (F64, F64) {
+// A target in one method's shaded passage. With a `class`, it matches only if it has that too.
+pub fn character(method: Method, position: Int, class: Str? = none) -> Text {
+  selector = ".method-{method.name} .passage span:nth-of-type({position + 1})"
+  css(if class is some(name) { "{selector}.{name}" } else { selector })
+}
+
+// A target on one method's tape.
+pub fn skip_button(method: Method, position: Int) -> Text {
+  css(".method-{method.name} [aria-label='Why was position {position} skipped?']")
+}
+
+// A place in the window, in pixels from its top left corner.
+pub data Point { x: F64, y: F64 }
+
+pub fn center(tab: BrowserTab, target: Str) -> Point {
   box = tab.bounding_box(target)
-  (box.x + box.width / 2.0, box.y + box.height / 2.0)
+  Point { x: box.x + box.width / 2.0, y: box.y + box.height / 2.0 }
 }

@@ -1,6 +1,6 @@
 import test_tabs { css }
 import ../model { Sample, samples }
-import ../reading { open_with, see_results, shown, try_shift }
+import ../reading { character, open_with, see_results, shown, skip_button, try_shift }
 import ../rules/tables { KmpTable }
 
 with test_tabs
@@ -97,9 +97,9 @@ test "every result follows a changed shift, and the scoreboard gives the book's 
   lines = (tab.copied() else panic("nothing was copied")).lines()
   expect lines[1..].join("\n") == rows.join("\n").replace("→", "\t")
 
-  tab.click(css(".method-horspool .passage span:nth-of-type(11)"))
+  tab.click(character(:horspool, 10))
   tab.click("See that step")
-  tab.click(css(".method-horspool [aria-label='Why was position 10 skipped?']"))
+  tab.click(skip_button(:horspool, 10))
   expect reading.progress(tab) == "Step 19 of 30" and shown(tab, :horspool, ".latest") == "+3"
   expect shown(tab, :horspool, ".narration")
     == "A match at 10 would need “G” at 15, but the search had already read “T” there."

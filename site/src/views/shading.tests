@@ -1,20 +1,16 @@
 import test_tabs { BrowserTab, css }
 import ../model { Run, samples }
-import ../reading { open_with, see_results, shown }
+import ../reading { character, open_with, see_results, shown }
 import ../rules/tables { Method }
 
 with test_tabs
-
-fn character(method: Method, position: Int) -> Text {
-  ".method-{method.name} .passage span:nth-of-type({position + 1})"
-}
 
 // The legend's label for the shade of each character.
 fn shades(tab: BrowserTab, method: Method, size: Size) -> Text {
   List
     .filled_by(size, position => {
       shade = Shade.all.first_where(
-        it => tab.count(css("{character(method, position)}.shade-{it.name}")) == 1
+        it => tab.count(character(method, position, class: "shade-{it.name}")) == 1
       )
       "{shade?.label else "?"}"
     })
@@ -48,7 +44,7 @@ test "each of two overlapping matches is marked where it begins" {
   expect tab.count(css(".passage .begins")) == 6
   for method in Method.all {
     for position in [1, 3] {
-      expect tab.count(css("{character(method, position)}.begins")) == 1
+      expect tab.count(character(method, position, class: "begins")) == 1
     }
   }
 }
@@ -84,11 +80,11 @@ test "pointing at a character tells what became of it" {
   ]
 
   for (position, story) in stories {
-    tab.hover(css(character(:horspool, position)))
+    tab.hover(character(:horspool, position))
     expect tab.texts(css(".caption span")) == [story]
   }
 
-  tab.hover(css(character(:horspool, 1)))
+  tab.hover(character(:horspool, 1))
   expect tab.texts(css(".witness")) == ["x"]
   expect shown(tab, :horspool, ".caption span")
     == "“b” at 1 was never read. Skipped. "
@@ -97,7 +93,7 @@ test "pointing at a character tells what became of it" {
 
 test "a character can be kept, left by the arrow keys, and followed back to its step" {
   tab = see_results(open_with("abxabc", "abc"))
-  tab.click(css(character(:kmp, 1)))
+  tab.click(character(:kmp, 1))
   tab.hover(css("h1"))
   tab.press("right")
   expect shown(tab, :kmp, ".caption span").starts_with("“x” at 2 was read twice.")
@@ -167,15 +163,15 @@ test "far into a passage, pointing tells the textbook's story and lights the cha
   tab = see_results(model.large.open())
   for run in model.large.runs() {
     for position in [10, 29, 1336] {
-      tab.hover(css(character(run.method, position)))
+      tab.hover(character(run.method, position))
       witness = run.witnesses(position)
-        .first_where(fair => tab.count(css("{character(run.method, fair)}.witness")) == 1)
+        .first_where(fair => tab.count(character(run.method, fair, class: "witness")) == 1)
       expect shown(tab, run.method, ".caption span") == run.story(position, witness)
     }
   }
 
   // KMP jumps over 1300 as it completes the match at 1296.
-  tab.click(css(character(:kmp, 1300)))
+  tab.click(character(:kmp, 1300))
   tab.click("See that step")
   expect shown(tab, :kmp, ".narration")
     == "“z” at 1319 completes a match at 1296. With 24 matched, slide 24."

@@ -1,5 +1,7 @@
-import test_tabs { BrowserTab, css, open_blank_tab, open_tab, role, wait }
-import ../reading { enter_shift, go_to_step, lane_entries, open_with, progress, see_results, shown }
+import test_tabs { BrowserTab, css, open_tab, role, wait }
+import ../reading {
+  enter_shift, go_to_step, lane_entries, open_window, open_with, progress, see_results, shown,
+}
 
 with test_tabs
 
@@ -178,10 +180,7 @@ test "the keyboard can put several shifts back, and then step on" {
 
 test "on a phone, a tap on an entry's label changes the longest lesson's longest shift" {
   set_time_limit(120s)
-  tab = open_blank_tab()
-  tab.add_touch_screen()
-  tab.resize(390, 740)
-  tab.visit("/")
+  tab = open_window(390, 740, :finger)
   tab.type("Word to find", "a".repeat(24))
   tab.type("Passage", "")
   tab.paste("Passage", "b".repeat(3000))

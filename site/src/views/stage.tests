@@ -1,24 +1,14 @@
 // The bar's controls are pressed again and again without looking, so these check in Chromium that
 // they stay where they were aimed at.
-import test_tabs { BrowserTab, css, open_blank_tab, wait }
-import ../reading { center, enter_shift, progress, shown }
+import test_tabs { BrowserTab, css, wait }
+import ../reading { Point, Pointer, center, enter_shift, open_window, progress, shown }
 
 with test_tabs
 
-type Pointer = mouse | finger
-
-fn open_window(width: Int, height: Int, pointer: Pointer) -> BrowserTab {
-  tab = open_blank_tab()
-  if pointer == :finger { tab.add_touch_screen() }
-  tab.resize(width, height)
-  tab.visit("/")
-  tab
-}
-
 // Presses whatever is at a point of the window, and waits a second.
-fn press_at(tab: BrowserTab, point: (F64, F64), pointer: Pointer) {
+fn press_at(tab: BrowserTab, point: Point, pointer: Pointer) {
   page = tab.bounding_box(css("main"))
-  (x, y) = (point.0 - page.x, point.1 - page.y)
+  (x, y) = (point.x - page.x, point.y - page.y)
   match pointer {
     :mouse => {
       tab.point_at(css("main"), x, y)
@@ -88,7 +78,7 @@ type Scroll = least | halfway | most
 // This goes only as far as leaves the control's middle in the window.
 fn scroll(tab: BrowserTab, control: Str, how_far: Scroll, height: Int) {
   wheel(tab, -9000.0)
-  below = center(tab, control).1
+  below = center(tab, control).y
   least = max(below - F64(height - 4), 0.0)
   most = if height < 520 { below - 4.0 } else { 9000.0 }
   wheel(tab, match how_far {

@@ -1,6 +1,6 @@
 import test_tabs { css, wait }
 import ../model
-import ../reading { drawn_at, open_at_step, shown }
+import ../reading { drawn_at, open_at_step, shown, skip_button }
 import ../rules/tables { Method }
 
 with test_tabs
@@ -9,13 +9,9 @@ with test_tabs
 const passage = "abcabcxyzabcabd"
 const word = "abcabd"
 
-fn skipped(method: Str, position: Int) -> Text {
-  ".method-{method} [aria-label='Why was position {position} skipped?']"
-}
-
 test "pointing at a skipped position shows the character that ruled it out" {
   tab = open_at_step(passage, word, 6)
-  tab.hover(css(skipped("horspool", 6)))
+  tab.hover(skip_button(:horspool, 6))
   expect shown(tab, :horspool, ".narration")
     == "A match at 6 would need “c” at 8, but the search had already read “z” there."
   expect shown(tab, :horspool, ".witness .tile") == "z"
@@ -25,7 +21,7 @@ test "pointing at a skipped position shows the character that ruled it out" {
   expect reading.lane_entries(tab, :horspool, ".current") == "other 6"
     and shown(tab, :horspool, ".latest") == "+6"
 
-  tab.hover(css(skipped("kmp", 2)))
+  tab.hover(skip_button(:kmp, 2))
   expect shown(tab, :kmp, ".narration")
     == "A match at 2 would need “a” at 2, but the search had already read “c” there."
   expect tab.count(css(".witness")) == 1
@@ -38,7 +34,7 @@ test "with Knuth's table, a skipped position can blame the character that failed
   tab = model.Sample { passage: "aaacaaab", word: "aaab", kmp_table: :knuth }.open()
   reading.go_to_step(tab, 5)
   for position in [2, 3] {
-    tab.hover(css(skipped("kmp", position)))
+    tab.hover(skip_button(:kmp, position))
     expect drawn_at(tab, :kmp, ".witness") == 3
     expect shown(tab, :kmp, ".narration")
       == "A match at {position} would need “a” at 3, but the search had already read “c” there."
@@ -48,7 +44,7 @@ test "with Knuth's table, a skipped position can blame the character that failed
 test "playing waits while a skip is pointed at, and then goes on" {
   tab = open_at_step(passage, word, 6)
   tab.click("Play")
-  tab.hover(css(skipped("kmp", 1)))
+  tab.hover(skip_button(:kmp, 1))
   wait(10s)
   expect reading.progress(tab).starts_with("Step 6 ")
   tab.hover(css("h1"))
@@ -58,23 +54,23 @@ test "playing waits while a skip is pointed at, and then goes on" {
 
 test "a click keeps the explanation, until the search moves" {
   tab = open_at_step(passage, word, 6)
-  tab.click(css(skipped("kmp", 1)))
+  tab.click(skip_button(:kmp, 1))
   tab.hover(css("h1"))
   expect shown(tab, :kmp, ".witness .tile") == "b"
   tab.click("Back")
-  expect tab.count(css(".witness")) == 0 and tab.count(css(skipped("kmp", 1))) == 0
+  expect tab.count(css(".witness")) == 0 and tab.count(skip_button(:kmp, 1)) == 0
 }
 
 test "the keyboard can point too" {
   tab = open_at_step(passage, word, 6)
-  tab.focus(css(skipped("kmp", 1)))
+  tab.focus(skip_button(:kmp, 1))
   tab.press("tab")
   expect drawn_at(tab, :kmp, ".phantom") == 2
 }
 
 test "an earlier skip lights the entry that caused it, until the focus leaves" {
   tab = open_at_step(passage, word, 2)
-  tab.click(css(skipped("horspool", 1)))
+  tab.click(skip_button(:horspool, 1))
   expect reading.lane_entries(tab, :horspool, ".current") == "c 3"
   tab.click("Passage")
   expect reading.lane_entries(tab, :horspool, ".current") == "other 6"
@@ -89,7 +85,7 @@ test "far into a passage, each position under the longest jump blames a fair cha
   reading.go_to_step(tab, index + 1)
   expect shown(tab, method, ".latest") == "+24"
   for position in 1297..1320 {
-    tab.hover(css(skipped(method.name, position)))
+    tab.hover(skip_button(method, position))
     witness = drawn_at(tab, method, ".witness") else panic("no character is lit")
     expect run.witnesses(position).has(witness)
     expect shown(tab, method, ".narration") == run.reason(position, witness)
