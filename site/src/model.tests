@@ -14,6 +14,8 @@ pub data Sample {
   changed: List<(Text, Int)> = [],
 }
 
+pub const dna = Sample { passage: textbook.dna_passage, word: textbook.dna_word }
+
 // This has the longest word and over a thousand characters, so that every figure on the page gets
 // large. It ends with a dozen matches, and some of its characters take several bytes.
 pub const large = Sample {

@@ -1,11 +1,12 @@
 import test_tabs { css, open_tab }
+import ./model { dna }
 import ./reading { lane_entries, open_with, see_results, shown, try_shift }
 
 with test_tabs
 
 test "a changed shift outlasts the passage, the KMP table and Start over, but not a reload" {
   set_time_limit(120s)
-  tab = open_with("GCATCGCAGAGAGTATACAGTACG", "GCAGAGAG")
+  tab = dna.open()
   try_shift(tab, "other", "3")
   tab.type("Passage", "")
   tab.type("Passage", "T".repeat(20))
@@ -22,7 +23,7 @@ test "a changed shift outlasts the passage, the KMP table and Start over, but no
 }
 
 test "another word puts the book's shifts back, and so does picking a passage with the same word" {
-  tab = open_with("T".repeat(20), "GCAGAGAG")
+  tab = open_with("T".repeat(20), dna.word)
   for choice in ["DNA", "DNA", "Your passage", "Your passage"] {
     try_shift(tab, "other", "3")
     tab.click(choice)

@@ -2,12 +2,10 @@ import ./lesson { Lesson }
 import ./replay
 import ./search { Search }
 import ./summary { Score }
-import ./textbook { Symbol, spell }
+import ./textbook { Symbol, dna_passage, dna_word, spell }
 import ./letters
 
-fn dna(own: OwnShifts) -> Lesson {
-  Lesson("GCATCGCAGAGAGTATACAGTACG", "GCAGAGAG", own_shifts: own)
-}
+fn dna(own: OwnShifts) -> Lesson { Lesson(dna_passage, dna_word, own_shifts: own) }
 
 test "a shorter shift costs Horspool comparisons, and leaves the other methods alone" {
   var own = OwnShifts()

@@ -1,6 +1,11 @@
 // The methods as a textbook prints them, for other tests to compare with. This shares no code with
 // the rules, and should stay that way.
 
+// Charras and Lecroq's handbook works every method through on these, so its tables and attempts can
+// be looked up. The page's DNA example has the same word, in a longer passage.
+pub const dna_passage = "GCATCGCAGAGAGTATACAGTACG"
+pub const dna_word = "GCAGAGAG"
+
 // With so few letters, generated words often overlap themselves and are often found.
 pub type Symbol = a | b | c
 

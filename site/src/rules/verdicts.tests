@@ -1,5 +1,6 @@
 import ./letters
 import ./tables { KmpTable, Method }
+import ./textbook { dna_passage, dna_word }
 
 fn fates(
   method: Method,
@@ -23,7 +24,7 @@ test "KMP blames a letter that matched, and Horspool the letter at the word's en
 test "Knuth's table blames the leftmost matched letter that it can, or else the failed one" {
   expect fates(:kmp, "aaacaaab", "aaab", kmp_table: :knuth)
     == [:failed(3), :failed(3), :skipped(3), :skipped(3), :found]
-  expect fates(:kmp, "GCATCGCAGAGAGTATACAGTACG", "GCAGAGAG", kmp_table: :knuth)[1..4]
+  expect fates(:kmp, dna_passage, dna_word, kmp_table: :knuth)[1..4]
     == [:skipped(1), :skipped(2), :skipped(3)]
 }
 

@@ -1,5 +1,6 @@
 import random
 import test_tabs { BrowserTab, css, open_blank_tab, open_tab, wait }
+import ../model { dna }
 import ../reading { open_with, progress, see_results, shown }
 
 with test_tabs
@@ -61,8 +62,8 @@ test "choosing a table starts over, and the choice stays through picking, reload
   expect shown(see_results(tab), :kmp, ".total") == "11 reads"
 
   tab.type("KMP table", "Knuth’s")
-  tab.type("Passage", "GCATCGCAGAGAGTATACAGTACG")
-  tab.type("Word to find", "GCAGAGAG")
+  tab.type("Passage", dna.passage)
+  tab.type("Word to find", dna.word)
   expect tab.value("KMP table") == "knuth"
   expect shown(see_results(tab), :kmp, ".total") == "18 reads"
   tab.type("KMP table", "Prefix function")

@@ -1,5 +1,5 @@
 import test_tabs { css }
-import ../model { Sample, samples }
+import ../model { Sample, dna, samples }
 import ../reading { character, open_with, see_results, shown, skip_button, try_shift }
 import ../rules/tables { KmpTable }
 
@@ -76,7 +76,7 @@ test "each sample's scoreboard and chart are the textbook's" {
 
 test "every result follows a changed shift, and the scoreboard gives the book's count too" {
   set_time_limit(120s)
-  tab = see_results(open_with("GCATCGCAGAGAGTATACAGTACG", "GCAGAGAG"))
+  tab = see_results(dna.open())
   try_shift(tab, "other", "3")
   tab.click("See what was read")
   expect tab.texts(css(".summary tbody tr > :nth-child(2)")) == ["30", "19", "25"]
@@ -107,7 +107,7 @@ test "every result follows a changed shift, and the scoreboard gives the book's 
 
 test "changes add up, and the scoreboard's remark goes with the last of them" {
   set_time_limit(120s)
-  tab = see_results(open_with("GCATCGCAGAGAGTATACAGTACG", "GCAGAGAG"))
+  tab = see_results(dna.open())
   try_shift(tab, "other", "3")
   tab.click("See what was read")
   try_shift(tab, "G", "1")

@@ -1,6 +1,7 @@
 import test_tabs { BrowserTab, css, open_tab, role, wait }
+import ../model { dna }
 import ../reading {
-  enter_shift, go_to_step, lane_entries, open_window, open_with, progress, see_results, shown,
+  enter_shift, go_to_step, lane_entries, open_window, progress, see_results, shown,
 }
 
 with test_tabs
@@ -9,7 +10,7 @@ const other = "Shift for other"
 
 // The lesson is at step 10, with 3 for "other" where the book has 8.
 fn open_changed() -> BrowserTab {
-  tab = open_with("GCATCGCAGAGAGTATACAGTACG", "GCAGAGAG")
+  tab = dna.open()
   go_to_step(tab, 10)
   expect lane_entries(tab, :horspool, ".entry") == "other 8 G 2 C 6 A 1"
   enter_shift(tab, "other", "3")

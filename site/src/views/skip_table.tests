@@ -1,5 +1,5 @@
 import test_tabs { css }
-import ../model { Sample }
+import ../model { Sample, dna }
 import ../reading { open_with, shown }
 
 with test_tabs
@@ -22,7 +22,7 @@ test "KMP's table has the book's numbers, both as it's built and beside its lane
 }
 
 test "Knuth's numbers for the DNA word are the published ones" {
-  tab = Sample { passage: "GCATCGCAGAGAGTATACAGTACG", word: "GCAGAGAG", kmp_table: :knuth }.open()
+  tab = Sample { ..dna, kmp_table: :knuth }.open()
   tab.click("Slide the word")
   expect shown(tab, :kmp, ".book") == "−1 0 0 −1 1 −1 1 −1 1"
 }

@@ -1,6 +1,6 @@
 // Reads the lanes back, and compares them with the textbook's searches.
 import test_tabs { BrowserTab, css, open_tab }
-import ../model { Comparison, Run, Sample, samples, visible }
+import ../model { Comparison, Run, Sample, dna, samples, visible }
 import ../reading { drawn_at, go_to_step, lane_entries, progress, shown }
 import ../rules/tables { KmpTable }
 
@@ -63,7 +63,7 @@ test "every lane is right at every step of a short lesson" {
 test "Horspool's lane follows a student's shifts at every step, even past the book's last" {
   set_time_limit(120s)
   sample = each(
-    Sample { passage: "GCATCGCAGAGAGTATACAGTACG", word: "GCAGAGAG", changed: [("other", 3)] },
+    Sample { ..dna, changed: [("other", 3)] },
     Sample { passage: "b ab a-a a a b a", word: "xb a", changed: [("other", 1), ("b", 1)] },
   )
   tab = sample.open()

@@ -1,7 +1,8 @@
 import ../rules/letters
+import ../rules/textbook { dna_word }
 
 fn dna_entry(index: Int) -> Entry {
-  tables.build(:horspool, :prefix_function, letters.split("GCAGAGAG"))[index]
+  tables.build(:horspool, :prefix_function, letters.split(dna_word))[index]
 }
 
 test "a shift that's too long is told where it could miss a match" {

@@ -2,7 +2,7 @@ import ../model { Sample, samples }
 import ../rules/attempts { attempts_of }
 import ../rules/lesson { Lesson }
 import ../rules/tables { KmpTable, Method }
-import ../rules/textbook { Symbol, spell }
+import ../rules/textbook { Symbol, dna_passage, dna_word, spell }
 
 fn cells(lesson: Lesson, method: Method) -> List<List<Text>> {
   attempts_of(lesson.searches[Int(method)])
@@ -29,7 +29,7 @@ test "Knuth's table spares two reads of the c in aaacaaab, and changes no other 
 }
 
 test "the DNA word's attempts are the published ones" {
-  lesson = Lesson("GCATCGCAGAGAGTATACAGTACG", "GCAGAGAG", kmp_table: :knuth)
+  lesson = Lesson(dna_passage, dna_word, kmp_table: :knuth)
   expect cells(lesson, :kmp).map(row => row[0]).join(" ") == "0 4 5 12 13 14 15 16"
   expect rows(lesson, :horspool) == [
     "0, 1, failed at 7, A, 1", "1, 3, failed at 6, G, 2", "3, 5, failed at 6, G, 2",
