@@ -1,8 +1,9 @@
 // The drawings make their point by lining things up, so these tests measure them in Chromium.
-import test_tabs { css, wait }
+import test_tabs { css, open_tab, wait }
 import ./model { Sample }
-import ./reading { center, open_at_step, open_with, skip_button }
+import ./reading { center, open_at_step, open_window, open_with, skip_button }
 import ./rules/tables { Method }
+import ./views/stage { Chapter }
 
 with test_tabs
 
@@ -15,10 +16,8 @@ test "each clash in a staircase is under the clue that it contradicts" {
   wait(2s)
   clue = center(tab, css(".method-horspool .known")).x
   for rung in 3..=word.size + 1 {
-    expect is_near(
-      center(tab, css(".method-horspool .rung:nth-child({rung}) .mark-differs")).x,
-      clue,
-    )
+    clash = center(tab, css(".method-horspool .rung:nth-child({rung}) .mark-differs")).x
+    expect is_near(clash, clue)
   }
 }
 
@@ -35,10 +34,8 @@ test "far into a passage, the comparison is in view and the arc ends where the w
 
   arc = tab.bounding_box(css(".method-horspool .latest"))
   expect is_near(arc.x, center(tab, css(".method-horspool .word .tile:first-child")).x)
-  expect is_near(
-    arc.x + arc.width,
-    center(tab, css(".method-horspool .column:has(.compared) + *")).x,
-  )
+  landing = center(tab, css(".method-horspool .column:has(.compared) + *")).x
+  expect is_near(arc.x + arc.width, landing)
 }
 
 test "the longest arc spans its whole jump, and a skip's clash is under its character" {
@@ -110,4 +107,27 @@ test "on a phone, the position numbers are big enough to read, apart, and over t
   // A tile stays in line whether it has a number or not.
   tiles = tab.bounding_boxes(css(".method-plain .column .tile"))
   expect tiles.all(box => is_near(box.y, boxes[0].y + boxes[0].height))
+}
+
+test "every chapter fits a phone, even with the longest word" {
+  set_time_limit(120s)
+  tab = open_tab("/")
+  tab.resize(360, 740)
+  tab.type("Word to find", "abracadabracadabra, and ")
+  for chapter in Chapter.all {
+    tab.click(chapter.title)
+    wait(2s)
+    expect not tab.overflows_horizontally(css("html"))
+  }
+}
+
+test "a tap explains a skip, and the clash is drawn right under its character" {
+  set_time_limit(120s)
+  tab = open_window(390, 800, :finger)
+  tab.tap("Slide the word")
+  tab.tap("Why was position 2 skipped?")
+  wait(1s)
+  witness = tab.bounding_box(css(".witness .tile"))
+  clash = tab.bounding_box(css(".phantom .compared"))
+  expect (witness.x - clash.x).abs() < 1.0 and witness.y < clash.y
 }
