@@ -3,6 +3,7 @@
 // different, and every text stands out from what's behind it. This names no mark, so it covers new ones.
 import assert from "node:assert/strict"
 import { withTab } from "./chromium.mjs"
+import { changeOther, goToEntry, goToStep, pointAt } from "./lesson.mjs"
 
 // This runs in the page, and gives the colors that each element is drawn in.
 function readLooks() {
@@ -82,22 +83,19 @@ function findFaults(ordinary, forced) {
 }
 
 const scenes = {
-  "a table being built": tab => tab.set("[aria-label=Progress]", 6),
+  "a table being built": tab => goToEntry(tab, 7),
   "Knuth's table": async tab => {
     await tab.set(".kmp-table select", "knuth")
-    await tab.set("[aria-label=Progress]", 6)
+    await goToEntry(tab, 7)
   },
   "a changed shift and a refusal": async tab => {
-    for (const control of ["Slide the word", "Shift for other"]) await tab.click(control)
-    for (const key of ["9", "Enter", "0", "Enter"]) await tab.press(key)
+    await changeOther(tab, "9")
+    for (const key of ["0", "Enter"]) await tab.press(key)
   },
-  "step 29": tab => tab.set("[aria-label=Progress]", 40),
+  "a mismatch after some jumps": tab => goToStep(tab, 29),
   "a skip": tab => tab.click(".method-kmp [aria-label='Why was position 7 skipped?']"),
-  "kept letters and a finished lane": tab => tab.set("[aria-label=Progress]", 85),
-  "a character's story": async tab => {
-    await tab.click("See what was read")
-    await tab.click(".method-kmp .passage span:nth-of-type(8)")
-  },
+  "kept letters and a finished lane": tab => goToStep(tab, 74),
+  "a character's story": tab => pointAt(tab, "kmp", 7),
   "an attempt": async tab => {
     await tab.run(() => document.querySelector(".method-kmp [role=grid]").focus())
     await tab.press("ArrowDown")

@@ -2,6 +2,7 @@
 // Reads the lesson's marks from pictures of the page, in a light and a dark high-contrast theme.
 import assert from "node:assert/strict"
 import { withTab } from "./chromium.mjs"
+import { goToEntry, goToStep } from "./lesson.mjs"
 
 // Takes a picture, and gives a function that reads it at each match of a selector. `down` is a share
 // of the match's height, and `across` of its width. The top edge is clear of any letter.
@@ -59,7 +60,7 @@ async function checkShading(tab) {
 
 async function checkLanes(tab) {
   await tab.click("A spell")
-  await tab.set("[aria-label=Progress]", 40)
+  await goToStep(tab, 29)
   assert.deepEqual(await tab.texts(".progress"), ["Step 29 of 148"])
   let read = await picture(tab)
   const dots = await read(".method-kmp .dot", 0.5), key = await read(".legend .dot", 0.5)
@@ -75,7 +76,7 @@ async function checkLanes(tab) {
 }
 
 async function checkTables(tab) {
-  await tab.set("[aria-label=Progress]", 6)
+  await goToEntry(tab, 7)
   assert.deepEqual(await tab.texts(".progress"), ["Entry 7 of 12"])
   const read = await picture(tab)
   assert.deepEqual(theOddOnes(await read(".method-kmp .shift")), [6])

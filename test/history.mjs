@@ -3,16 +3,7 @@
 // have saved another passage.
 import assert from "node:assert/strict"
 import { withTab } from "./chromium.mjs"
-
-async function changeOther(tab, shift) {
-  for (const control of ["Slide the word", "Shift for other"]) await tab.click(control)
-  for (const key of [shift, "Enter"]) await tab.press(key)
-}
-
-async function pointAt90(tab) {
-  await tab.click("See what was read")
-  await tab.click(".method-plain .passage span:nth-of-type(91)")
-}
+import { changeOther, goToEntry, goToStep, pointAt } from "./lesson.mjs"
 
 async function awayAndBack(tab, whileAway) {
   await tab.run(() => { window.wasKept = true })
@@ -28,8 +19,8 @@ const lesson = tab => tab.texts(".examples [aria-pressed=true], .progress, .own,
 for (const [begin, picked, afterBack, afterStep] of [
   [tab => changeOther(tab, "9"), "DNA", ["DNA", "Entry 1 of 9"], "Entry 2 of 9"],
   [tab => changeOther(tab, "3"), "DNA", ["DNA", "Entry 1 of 9"], "Entry 2 of 9"],
-  [tab => tab.set("[aria-label=Progress]", 112), "Overlaps", ["Overlaps", "Entry 1 of 6"], "Entry 2 of 6"],
-  [pointAt90, "Overlaps", ["Overlaps", "Entry 1 of 6"], "Entry 2 of 6"],
+  [tab => goToStep(tab, 101), "Overlaps", ["Overlaps", "Entry 1 of 6"], "Entry 2 of 6"],
+  [tab => pointAt(tab, "plain", 90), "Overlaps", ["Overlaps", "Entry 1 of 6"], "Entry 2 of 6"],
   [tab => changeOther(tab, "9"), null, ["A spell", "Step 1 of 148", "yours book 11"], "Step 2 of 148"],
 ]) {
   await withTab({}, async tab => {
@@ -52,11 +43,11 @@ for (const [begin, picked, afterBack, afterStep] of [
 
 // Each of these leaves something on the page that a reload would forget.
 const activities = {
-  building: tab => tab.set("[aria-label=Progress]", 10),
+  building: tab => goToEntry(tab, 11),
   playing: tab => tab.click("Play"),
   typing: async tab => { await tab.click("Shift for c"); await tab.press("2") },
   sliding: tab => tab.click("Progress"),
-  pointing: pointAt90,
+  pointing: tab => pointAt(tab, "plain", 90),
 }
 
 const changes = {
