@@ -1,6 +1,7 @@
 // Whole lessons, from the form to the last chapter. A test of one part goes beside that part.
-import test_tabs { css, open_tab, wait }
-import ./reading { open_with, shown }
+import test_tabs { css, open_tab, role, wait }
+import ./model { Sample }
+import ./reading { enter_shift, lane_entries, open_with, progress, see_results, shown }
 
 with test_tabs
 
@@ -19,6 +20,49 @@ test "the two worst cases cost their method a whole word at every position" {
   tab.click("Horspool’s worst case")
   tab.click("See what was read")
   expect shown(tab, :horspool, ".total") == "{42 * 7} reads"
+}
+
+test "Ignore case reaches Horspool's table, a changed shift and the book's count" {
+  set_time_limit(120s)
+  tab = open_with("Bandana BANANA banana", "BAnana")
+  tab.click("Ignore case")
+  tab.click("Slide the word")
+  expect lane_entries(tab, :horspool, ".entry") == "other 6 b 5 a 2 n 1"
+  enter_shift(tab, "b", "2")
+  tab.click("See what was read")
+  expect tab.texts(css(".shading .found")) == List.filled(3, "2 matches, at 8, 15")
+  expect tab.texts(css(".summary tbody tr > :nth-child(2)"))[2] == "29"
+  expect shown(tab, :horspool, "td:first-child") == "0 1 3 5 6 8 10 12 13 15"
+  expect tab.texts(css(".remark"))
+    == ["Horspool used your shifts. With the book’s, it makes 19 comparisons."]
+}
+
+test "a word of one letter has nothing to skip, and no shift but 1" {
+  set_time_limit(120s)
+  tab = open_with("banana", "a")
+  expect progress(tab) == "Entry 1 of 2" and shown(tab, :horspool, ".clue .tile") == "◆"
+  tab.click("Slide the word")
+  for method in ["kmp", "horspool"] {
+    expect tab.is_disabled(css(".method-{method} button", text: "Next skip"))
+  }
+
+  enter_shift(tab, "other", "2")
+  expect tab.texts(role(:alert)) == [
+    "A shift above the book’s 1 could jump over a match, since one can begin right after "
+      + "the character over the word’s end. This one can only be 1.",
+  ]
+
+  tab.click("See what was read")
+  expect tab.texts(css(".summary tbody tr > :nth-child(2)")) == ["6", "6", "6"]
+  expect tab.texts(css(".shading .found")) == List.filled(3, "3 matches, at 1, 3, 5")
+}
+
+test "a match that crosses the end of what's searched isn't found" {
+  set_time_limit(120s)
+  tab = see_results(Sample { passage: "-".repeat(2999) + "ab", word: "ab" }.open())
+  expect tab.texts(role(:alert)) == ["Only the first 3,000 characters of the passage are searched."]
+  expect tab.texts(css(".shading .found")) == List.filled(3, "No matches")
+  expect tab.texts(css(".summary tbody tr > :nth-child(2)")) == ["2,999", "2,999", "1,500"]
 }
 
 test "the longest lesson can be seen to its end" {

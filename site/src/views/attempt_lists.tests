@@ -1,4 +1,4 @@
-import test_tabs { BrowserTab, css, wait }
+import test_tabs { BrowserTab, css, open_tab, wait }
 import ../model { Sample }
 import ../reading { drawn_at, progress, see_results, shown }
 import ../rules/tables { KmpTable, Method }
@@ -116,6 +116,15 @@ test "Copy attempts copies the headings and that method's rows, and says so" {
       + "3\t2\tmatch\t5\t2\n"
   expect shown(tab, :kmp, ".copying span") == "Copied."
     and shown(tab, :plain, ".copying span") == ""
+}
+
+test "the notice of a copy is there after three seconds, and gone after six" {
+  tab = see_results(open_tab("/"))
+  tab.click(css(".method-kmp .copying button"))
+  wait(3s)
+  expect shown(tab, :kmp, ".copying span") == "Copied."
+  wait(3s)
+  expect shown(tab, :kmp, ".copying span") == ""
 }
 
 type RefusingCopier {}

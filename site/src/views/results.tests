@@ -1,4 +1,4 @@
-import test_tabs { css }
+import test_tabs { css, open_tab }
 import ../model { Sample, dna, samples }
 import ../reading { character, open_with, see_results, shown, skip_button, try_shift }
 import ../rules/tables { KmpTable }
@@ -11,6 +11,15 @@ test "the scoreboard adds up each method's work" {
     == ["The passage has 7 characters, and 5 positions to try or skip."]
   expect tab.texts(css(".summary tbody tr > *")).chunks(5).map(row => row.join(" "))
     == ["Plain search 9 5 0 1", "Knuth–Morris–Pratt 7 3 2 1", "Boyer–Moore–Horspool 4 2 3 3"]
+}
+
+test "a click on a heading sorts the scoreboard by number, and a second click reverses it" {
+  tab = see_results(open_tab("/"))
+  rising: List<Text> = ["Boyer–Moore–Horspool 51", "Knuth–Morris–Pratt 104", "Plain search 148"]
+  for expected in [rising, rising.reversed()] {
+    tab.click(css(".summary th button", text: "Comparisons"))
+    expect tab.texts(css(".summary tbody tr > :nth-child(-n + 2)")).join(" ") == expected.join(" ")
+  }
 }
 
 test "the longest passage's scoreboard has commas, and is seen without scrolling" {

@@ -101,6 +101,26 @@ test "a character can be kept, left by the arrow keys, and followed back to its 
   expect reading.progress(tab) == "Step 4 of 8"
 }
 
+test "the arrow keys stop at both ends of the passage, and don't leave the chapter" {
+  tab = see_results(open_with("abxabc", "abc"))
+  tab.focus(css(".method-kmp .passage"))
+  for _ in 0..2 {
+    tab.press("left")
+    expect shown(tab, :kmp, ".caption span")
+      == "“a” at 0 was read once. The word was tried here, and failed on “x” at 2."
+    expect tab.is_visible("See that step") and reading.progress(tab) == "Finished"
+  }
+
+  for _ in 0..7 {
+    tab.press("right")
+    expect reading.progress(tab) == "Finished"
+  }
+
+  expect shown(tab, :kmp, ".caption span")
+    == "“c” at 5 was read once. There’s no room for the word to begin here."
+  expect not tab.is_visible("See that step")
+}
+
 test "each sample's matches and total of reads are the textbook's" {
   set_time_limit(120s)
   sample = samples[each(0..samples.size)]
