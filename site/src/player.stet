@@ -15,9 +15,11 @@ pub table Speed | label: Str | per_entry: Duration | per_step: Duration {
 // A position in the passage, as one method saw it.
 pub data Spot { method: Method, position: Int }
 
+pub const default_speed = Speed.normal
+
 pub var frame = Frame.building(1)
 pub var is_playing = false
-pub var speed = Speed.normal
+pub var speed = default_speed
 var hovered: Spot? = none
 var pinned: Spot? = none
 
@@ -33,12 +35,8 @@ pub fn go_to(wanted: Frame) {
   @pinned = none
 }
 
-pub fn rewind() { go_to(:building(1)) }
-
-pub fn reset() {
-  rewind()
-  @speed = :normal
-}
+// This only moves through the lesson. setup.stet says what starts over when the lesson changes.
+pub fn start_over() { go_to(:building(1)) }
 
 pub fn step_by(lesson: Lesson, distance: Int) { go_to(lesson.frame_from(@frame, distance)) }
 

@@ -68,13 +68,8 @@ view Examples() {
         {example.name}
       </button>
     }
-    for i, own in setup.aside key i {
-      is_current = setup.query.passage == own.passage
-      <button
-        class="small"
-        aria-pressed={is_current}
-        on.click={if is_current { setup.restore_shifts() } else { setup.switch_to(own) }}
-      >
+    for i, kept in setup.aside key i {
+      <button class="small" aria-pressed={setup.is_in_form(kept)} on.click={setup.return_to(kept)}>
         if i == 0 { "Your passage" } else { "Your passage {i + 1}" }
       </button>
     }

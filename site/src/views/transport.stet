@@ -25,7 +25,7 @@ pub view Transport(lesson: Lesson) {
         aria-label="Start over"
         data-tip="Start over"
         disabled={@is_at_start}
-        on.click={player.rewind()}
+        on.click={player.start_over()}
       >
         <Icon name={icons.rotate_ccw}/>
       </button>
