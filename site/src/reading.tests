@@ -27,16 +27,16 @@ pub fn shown(tab: BrowserTab, method: Method, selector: Str) -> Text {
 
 pub fn progress(tab: BrowserTab) -> Text { tab.texts(css(".progress")).join("") }
 
-pub fn open_at_step(passage: Str, word: Str, step: Int) -> BrowserTab {
+pub fn open_at_step(passage: Str, word: Str, step_number: Int) -> BrowserTab {
   tab = open_with(passage, word)
   tab.click("Slide the word")
-  for _ in 1..step { tab.click("Step") }
+  for _ in 1..step_number { tab.click("Step") }
   tab
 }
 
 // The slider counts from 0, and KMP's table has one more entry than the word has characters.
-pub fn go_to_step(tab: BrowserTab, step: Int) {
-  tab.type("Progress", "{tab.value("Word to find").char_count() + step}")
+pub fn go_to_step(tab: BrowserTab, step_number: Int) {
+  tab.type("Progress", "{tab.value("Word to find").char_count() + step_number}")
 }
 
 // The position at which an element is drawn on one method's tape.

@@ -4,10 +4,10 @@ import ./search { Search, moves_forward }
 import ./steps { completed_by, is_tried }
 import ./tables { Clue }
 
-// `first_step` is the index of its first comparison, and `failed_at` is none if it was a match.
+// `failed_at` is none if it was a match.
 pub data Attempt {
   position: Int,
-  first_step: Int,
+  first_step_number: Int,
   comparisons: Int,
   failed_at: Int?,
   clue: Clue,
@@ -30,26 +30,26 @@ pub fn attempts_of(search: Search) -> List<Attempt> {
   claim result.filter(attempt => attempt.failed_at is none).map(attempt => attempt.position)
     == search.matches
 
-  var attempts = List<Attempt>(), first_step = 0
+  var attempts = List<Attempt>(), first_index = 0
   proof moves_forward(search)
   for i, step in search.steps {
     // The attempt that's under way began just after the latest jump.
-    invariant 0 <= first_step <= i and every at in first_step..i { search.steps[at].entry is none }
-    invariant every at in first_step..min(i + 1, search.steps.size) {
-      search.steps[at].start == search.steps[first_step].start
+    invariant 0 <= first_index <= i
+      and every at in first_index..i { search.steps[at].entry is none }
+    invariant every at in first_index..min(i + 1, search.steps.size) {
+      search.steps[at].start == search.steps[first_index].start
     }
 
-    invariant first_step
-      == if attempts.last() is some(last) { last.first_step + last.comparisons } else { 0 }
+    invariant first_index == if attempts.last() is some(last) { end_index(last) } else { 0 }
 
     // Those before it account for all the earlier steps.
     invariant every attempt in attempts { is_faithful(attempt, search) }
-    invariant attempts.sum(attempt => attempt.comparisons) == first_step
+    invariant attempts.sum(attempt => attempt.comparisons) == first_index
     invariant every k in 1..attempts.size {
       attempts[k].position == attempts[k - 1].position + attempts[k - 1].shift
     }
 
-    invariant every at in 0..first_step {
+    invariant every at in 0..first_index {
       any attempt in attempts { attempt.position == search.steps[at].start }
     }
 
@@ -59,28 +59,29 @@ pub fn attempts_of(search: Search) -> List<Attempt> {
     index = step.entry else continue
     attempts.push(Attempt {
       position: step.start,
-      first_step,
-      comparisons: i + 1 - first_step,
+      first_step_number: first_index + 1,
+      comparisons: i + 1 - first_index,
       failed_at: if step.is_equal { none } else { step.position() },
       clue: search.table[index].clue,
       shift: search.table[index].shift,
     })
 
-    first_step = i + 1
+    first_index = i + 1
   }
 
   attempts
 }
 
+// The index just past an attempt's last step.
+spec fn end_index(attempt: Attempt) -> Int { attempt.first_step_number - 1 + attempt.comparisons }
+
 // An attempt has just the steps that were made at its position, and ends as the last of them did.
 spec fn is_faithful(attempt: Attempt, search: Search) -> Bool {
-  end = attempt.first_step + attempt.comparisons
-  if not (0 <= attempt.first_step < end <= search.steps.size) { return false }
+  (first, end) = (attempt.first_step_number - 1, end_index(attempt))
+  if not (0 <= first < end <= search.steps.size) { return false }
   last = search.steps[end - 1]
   index = last.entry else return false
-  (every i, step in search.steps {
-    (step.start == attempt.position) == (attempt.first_step <= i < end)
-  })
+  (every i, step in search.steps { (step.start == attempt.position) == (first <= i < end) })
     and attempt.clue == search.table[index].clue
     and attempt.shift == search.table[index].shift
     and (attempt.failed_at is none) == last.is_equal

@@ -11,7 +11,7 @@ pub const max_passage = 3000
 
 pub type Problem = no_passage | no_word | word_too_long | word_outruns_passage
 
-pub type Frame = building(entries: Int) | searching(steps: Int) | finished
+pub type Frame = building(entries: Int) | searching(step_number: Int) | finished
 
 pub type Lesson {
   pub readonly text: List<Letter>,
@@ -95,7 +95,9 @@ pub fn Lesson.most_steps(self) -> Int {
 pub spec fn has_frame(lesson: Lesson, frame: Frame) -> Bool {
   match frame {
     :building(entries) => any search in lesson.searches { 1 <= entries <= search.table.size }
-    :searching(steps) => any search in lesson.searches { 1 <= steps <= search.steps.size }
+    :searching(step_number) => any search in lesson.searches {
+      1 <= step_number <= search.steps.size
+    }
     :finished => true
   }
 }
@@ -104,14 +106,14 @@ pub fn Lesson.frame_at(self, index: Int) -> Frame {
   claim if index >= 0 { has_frame(self, result) }
 
   if index < @most_entries() { return :building(index + 1) }
-  steps = index - @most_entries() + 1
-  if steps <= @most_steps() { :searching(steps) } else { :finished }
+  step_number = index - @most_entries() + 1
+  if step_number <= @most_steps() { :searching(step_number) } else { :finished }
 }
 
 pub fn Lesson.index_of(self, frame: Frame) -> Int {
   match frame {
     :building(entries) => entries - 1
-    :searching(steps) => @most_entries() + steps - 1
+    :searching(step_number) => @most_entries() + step_number - 1
     :finished => @most_entries() + @most_steps()
   }
 }

@@ -6,28 +6,28 @@ import ./search { Search, moves_forward }
 import ./steps { Step, completed_before, completed_by }
 import ./verdicts { Fate, is_skipped, settles, verdict_at }
 
-// `step` is the latest comparison. A search is done once a frame has passed without a new one.
-pub data Snapshot { comparisons: Int, step: Step, is_done: Bool, matches: List<Int> }
+// `latest` is the last of the steps shown. A search is done once the lesson has gone past its end.
+pub data Snapshot { comparisons: Int, latest: Step, is_done: Bool, matches: List<Int> }
 
-pub fn snapshot(search: Search, frames: Int) -> Snapshot {
-  require frames >= 1 and search.steps.size >= 1
+pub fn snapshot(search: Search, step_number: Int) -> Snapshot {
+  require step_number >= 1 and search.steps.size >= 1
 
   // The count goes up by one with each step that's shown, and no step is left out.
-  claim result.comparisons == if result.is_done { search.steps.size } else { frames }
-  claim result.is_done == (frames > search.steps.size)
-  claim result.step == search.steps[result.comparisons - 1]
+  claim result.comparisons == if result.is_done { search.steps.size } else { step_number }
+  claim result.is_done == (step_number > search.steps.size)
+  claim result.latest == search.steps[result.comparisons - 1]
 
   // The matches so far are those that the steps shown have completed, and in the end all of them.
   claim result.matches == completed_by(search.steps[..result.comparisons])
-  claim if frames >= search.steps.size { result.matches == search.matches }
+  claim if step_number >= search.steps.size { result.matches == search.matches }
 
-  comparisons = min(frames, search.steps.size)
-  step = search.steps[comparisons - 1]
-  settled = if step.is_match() { step.start + 1 } else { step.start }
+  comparisons = min(step_number, search.steps.size)
+  latest = search.step_at(comparisons)
+  settled = if latest.is_match() { latest.start + 1 } else { latest.start }
   proof moves_forward(search)
   proof completed_before(search.steps, comparisons, settled)
   matches = search.matches.filter(start => start < settled)
-  Snapshot { comparisons, step, is_done: frames > comparisons, matches }
+  Snapshot { comparisons, latest, is_done: step_number > comparisons, matches }
 }
 
 // How each letter of the word stands in the current attempt.
@@ -35,10 +35,10 @@ pub fn marks(search: Search, now: Snapshot) -> List<Mark> {
   // Only the letter that has just failed is marked as different.
   claim result.size == search.word.size
   claim every offset, mark in result {
-    (mark == :differs) == (offset == now.step.offset and not now.step.is_equal)
+    (mark == :differs) == (offset == now.latest.offset and not now.latest.is_equal)
   }
 
-  step = now.step
+  step = now.latest
   first = search.steps[search.steps.partition_point(earlier => earlier.start < step.start)]
   List.filled_by(search.word.size, offset => {
     if offset == step.offset and not step.is_equal { return Mark.differs }
@@ -59,7 +59,7 @@ pub fn fate_at(search: Search, now: Snapshot, position: Int) -> Fate? {
   claim result == if is_settled { verdict_at(search, position)?.fate } else { none }
 
   verdict = try verdict_at(search, position)
-  if verdict.step < now.comparisons { verdict.fate } else { none }
+  if verdict.step_number <= now.comparisons { verdict.fate } else { none }
 }
 
 // How far the word has jumped from this position, if it has.
@@ -75,27 +75,29 @@ pub fn jump_from(search: Search, now: Snapshot, position: Int) -> Int? {
   }
 
   verdict = try verdict_at(search, position)
-  step = search.steps[verdict.step]
-  if verdict.step >= now.comparisons or step.start != position { return none }
+  step = search.step_at(verdict.step_number)
+  if verdict.step_number > now.comparisons or step.start != position { return none }
   search.table[try step.entry].shift
 }
 
-// The number of the next comparison that makes the word jump over a position.
+// The number of the next step that makes the word jump over a position.
 pub fn next_skip(search: Search, now: Snapshot) -> Int? {
-  require search.steps.get(now.comparisons - 1) == now.step
+  require search.steps.get(now.comparisons - 1) == now.latest
   claim if result is some(number) { number > now.comparisons and is_leap(search, number - 1) }
   claim every index in now.comparisons..search.steps.size {
     if is_leap(search, index) { result is some(number) and number - 1 <= index }
   }
 
   proof moves_forward(search)
-  for position in now.step.start..search.text.size {
+  for position in now.latest.start..search.text.size {
     invariant every index in now.comparisons..search.steps.size {
       if is_leap(search, index) { search.steps[index].start + 1 >= position }
     }
 
     verdict = try verdict_at(search, position)
-    if verdict.fate is :skipped(_) and verdict.step >= now.comparisons { return verdict.step + 1 }
+    if verdict.fate is :skipped(_) and verdict.step_number > now.comparisons {
+      return verdict.step_number
+    }
   }
 
   none
@@ -134,7 +136,7 @@ pub fn skip_at(search: Search, position: Int) -> Skip? {
 
   verdict = try verdict_at(search, position)
   :skipped(witness) = verdict.fate else return none
-  step = search.steps[verdict.step]
+  step = search.step_at(verdict.step_number)
   Skip { position, witness, from: step.start, entry: try step.entry }
 }
 

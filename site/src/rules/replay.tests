@@ -5,8 +5,8 @@ fn search_for(method: Method) -> Search {
   Search(method, letters.split("ababxabab"), letters.split("abab"))
 }
 
-fn marks_at(method: Method, frames: Int) -> List<Mark> {
-  marks(search_for(method), snapshot(search_for(method), frames))
+fn marks_at(method: Method, step_number: Int) -> List<Mark> {
+  marks(search_for(method), snapshot(search_for(method), step_number))
 }
 
 expect marks_at(:plain, 2) == [:same, :same, :unknown, :unknown]
@@ -23,19 +23,19 @@ test "a jump and what it skips appear with the comparison that causes them" {
   expect next_skip(run, snapshot(run, 5)) is none
 }
 
-test "every frame's marks and matches are true" (
+test "every step's marks and matches are true" (
   method: Method,
   symbols: List<Symbol>,
   typed: [Symbol; 3],
 ) {
   word = spell(typed)
   run = Search(method, spell(symbols) + word + word, word)
-  for frames in 1..=run.steps.size {
-    now = snapshot(run, frames)
+  for step_number in 1..=run.steps.size {
+    now = snapshot(run, step_number)
     expect now.matches
-      == run.steps[..frames].filter(step => step.is_match()).map(step => Int(step.start))
+      == run.steps[..step_number].filter(step => step.is_match()).map(step => Int(step.start))
     for offset, mark in marks(run, now) {
-      is_equal = run.text[now.step.start + offset] == word[offset]
+      is_equal = run.text[now.latest.start + offset] == word[offset]
       expect mark == :unknown or is_equal == (mark != :differs)
     }
   }

@@ -126,6 +126,8 @@ pub spec fn has_shifts(search: Search, own_shifts: OwnShifts) -> Bool {
   }
 }
 
+pub fn Search.step_at(self, step_number: Int) -> Step { @steps[step_number - 1] }
+
 pub fn Search.has_own_shifts(self) -> Bool {
   claim result == any i, entry in @table { entry.shift != @book_table[i].shift }
 

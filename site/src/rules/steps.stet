@@ -1,5 +1,8 @@
 // One comparison of a search, and the move that follows it. The three methods differ only here and
 // in their tables.
+//
+// A *step number* is what the page shows, and counts from 1. An *index* into a search's steps
+// counts from 0, and no view is given one.
 import ./letters { Letter }
 import ./occurrences { occurs_at, rules_out }
 import ./tables { Clue, Entry, KmpTable, Method, is_safe_slide, is_safe_table, kmp_clue }

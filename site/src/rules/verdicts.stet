@@ -7,14 +7,16 @@ import ./steps { is_tried, jump_is_safe, start_after }
 // A witness is the position of the passage's letter that rules the word out.
 pub type Fate = found | failed(witness: Int) | skipped(witness: Int)
 
-// `step` is the index of the comparison that settled it.
-pub data Verdict { step: Int, fate: Fate }
+// `step_number` is that of the step which settled it.
+pub data Verdict { step_number: Int, fate: Fate }
 
 pub fn verdict_at(search: Search, start: Int) -> Verdict? {
   claim (result is not none) == (0 <= start <= search.text.size - search.word.size)
   claim if result is some(verdict) { is_fair(verdict, search, start) }
   claim every index in 0..search.steps.size {
-    if result is some(verdict) { (verdict.step == index) == settles(search, index, start) }
+    if result is some(verdict) {
+      (verdict.step_number == index + 1) == settles(search, index, start)
+    }
   }
 
   claim (result?.fate is some(:skipped(_))) == is_skipped(search, start)
@@ -34,15 +36,15 @@ pub fn verdict_at(search: Search, start: Int) -> Verdict? {
     :failed(step.position())
   }
 
-  Verdict { step: index, fate }
+  Verdict { step_number: index + 1, fate }
 }
 
 // A witness has to differ from what the word needs, and the search has to have read it by then.
 pub spec fn is_fair(verdict: Verdict, search: Search, start: Int) -> Bool {
-  0 <= verdict.step < search.steps.size and match verdict.fate {
+  1 <= verdict.step_number <= search.steps.size and match verdict.fate {
     :found => occurs_at(search.text, search.word, start)
     :failed(witness) | :skipped(witness) => rules_out(search.text, search.word, start, witness)
-      and was_read(search.steps, verdict.step + 1, witness)
+      and was_read(search.steps, verdict.step_number, witness)
   }
 }
 

@@ -34,5 +34,5 @@ test "Horspool blames the last letter even when an earlier one ended the attempt
 
 test "a position is settled by the comparison that ends its attempt" {
   run = Search(:kmp, letters.split("abxabc"), letters.split("abc"))
-  expect verdict_at(run, 1)?.step == 2 and verdict_at(run, 3)?.step == 6
+  expect verdict_at(run, 1)?.step_number == 3 and verdict_at(run, 3)?.step_number == 7
 }

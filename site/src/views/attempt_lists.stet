@@ -27,13 +27,21 @@ pub view AttemptLists(lesson: Lesson) {
   </section>
 }
 
-// The grid finds each cell by its column's name. `step` is the attempt's first, counting from 1.
-data Row { step: Int, position: Text, comparisons: Text, outcome: Text, entry: Text, shift: Text }
+// The grid finds each cell by its column's name.
+data Row {
+  first_step_number: Int,
+  position: Text,
+  comparisons: Text,
+  outcome: Text,
+  entry: Text,
+  shift: Text,
+}
+
 Row is fields.Fields
 
 fn Row.of(attempt: Attempt) -> Row {
   Row {
-    step: attempt.first_step + 1,
+    first_step_number: attempt.first_step_number,
     position: trace.cell(attempt, :position),
     comparisons: trace.cell(attempt, :comparisons),
     outcome: trace.cell(attempt, :outcome),
@@ -53,7 +61,7 @@ view AttemptList(search: Search) {
   live cursor = grid.cursor(@table, can_edit: (_, _) => false, on.open: choose(value))
 
   fn choose(row: Row) {
-    player.go_to(:searching(row.step))
+    player.go_to(:searching(row.first_step_number))
     lane.bring_into_view(search.method)
   }
 

@@ -14,16 +14,16 @@ import ./tape { Tape }
 
 pub fn bring_into_view(method: Method) { Window.scroll_into_view("lane-{method.name}") }
 
-pub view Lane(search: Search, steps: Int, columns: Int) {
+pub view Lane(search: Search, step_number: Int, columns: Int) {
   var panned_to: Int? = none
 
-  live now = replay.snapshot(search, steps)
+  live now = replay.snapshot(search, step_number)
   live skip = player.skip_pointed_in(search)
   live left =
-    @panned_to else camera.left_edge(@now.step.start, search.word.size, search.text.size, columns)
+    @panned_to else camera.left_edge(@now.latest.start, search.word.size, search.text.size, columns)
 
   task return_to_the_word {
-    restart on steps, columns, search.table
+    restart on step_number, columns, search.table
 
     @panned_to = none
   }
@@ -47,7 +47,7 @@ pub view Lane(search: Search, steps: Int, columns: Int) {
       <SkipTable
         search={search}
         filled={search.table.size}
-        current={if @skip is some(skip) { skip.entry } else { @now.step.entry }}
+        current={if @skip is some(skip) { skip.entry } else { @now.latest.entry }}
       />
     </div>
     <Tape
@@ -83,7 +83,7 @@ view Heading(search: Search, now: Snapshot) {
       <button
         class="small ghost"
         disabled={@next_skip is none}
-        on.click={if @next_skip is some(steps) { player.go_to(:searching(steps)) }}
+        on.click={if @next_skip is some(number) { player.go_to(:searching(number)) }}
       >
         "Next skip"<Icon name={icons.redo}/>
       </button>

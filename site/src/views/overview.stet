@@ -14,7 +14,7 @@ pub view Overview(search: Search, now: Snapshot, left: Int, columns: Int, on.pan
       <rect
         class="covered"
         y="3"
-        width={if now.is_done { size } else { now.step.start }}
+        width={if now.is_done { size } else { now.latest.start }}
         height="2"
       />
       <path class="found" d={now.matches.map(start => "M{start} 4h{search.word.size}").join("")}/>

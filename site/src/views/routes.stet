@@ -43,5 +43,5 @@ pub view Routes(lesson: Lesson) {
 }
 
 fn points(search: Search) -> Text {
-  summary.route(search).map(((step, position)) => "{step},{position}").join(" ")
+  summary.route(search).map(((number, position)) => "{number},{position}").join(" ")
 }

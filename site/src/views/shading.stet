@@ -103,7 +103,7 @@ view Caption(search: Search, counts: List<Int>) {
         <button
           class="link"
           on.click={
-            player.go_to(:searching(verdict.step + 1))
+            player.go_to(:searching(verdict.step_number))
             lane.bring_into_view(search.method)
           }
         >

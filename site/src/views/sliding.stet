@@ -8,7 +8,7 @@ const column_pixels = 30
 const fewest_columns = 16
 const most_columns = 44
 
-pub view Sliding(lesson: Lesson, steps: Int) {
+pub view Sliding(lesson: Lesson, step_number: Int) {
   var window_width = Window.size().0
 
   // On a narrow screen the tiles shrink, so that the whole word still fits.
@@ -28,7 +28,7 @@ pub view Sliding(lesson: Lesson, steps: Int) {
   <div class="stack" style.--gap="0.5rem" style.--glide="{@glide_ms}ms">
     <TapeLegend/>
     for search in lesson.searches key search.method.name {
-      <Lane search={search} steps={steps} columns={@columns}/>
+      <Lane search={search} step_number={step_number} columns={@columns}/>
     }
   </div>
 }

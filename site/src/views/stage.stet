@@ -52,7 +52,7 @@ pub view Stage(lesson: Lesson) {
     <tabs.Panel id="chapters">
       match player.frame {
         :building(entries) => <Building lesson={lesson} entries={entries}/>
-        :searching(steps) => <Sliding lesson={lesson} steps={steps}/>
+        :searching(step_number) => <Sliding lesson={lesson} step_number={step_number}/>
         :finished => <Results lesson={lesson}/>
       }
     </tabs.Panel>

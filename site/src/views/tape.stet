@@ -25,7 +25,7 @@ pub view Tape(search: Search, now: Snapshot, skip: Skip?, left: Int, columns: In
           style.--at={position}
         >
           if replay.jump_from(search, now, position) is some(shift) {
-            <Jump shift={shift} is_latest={position == (skip?.from else now.step.start)}/>
+            <Jump shift={shift} is_latest={position == (skip?.from else now.latest.start)}/>
           }
           <span class="dot dot-{fate_name(fate)}"></span>
           <span class="index">
@@ -33,8 +33,8 @@ pub view Tape(search: Search, now: Snapshot, skip: Skip?, left: Int, columns: In
           </span>
           <Tile
             letter={search.text[position]}
-            mark={if @is_comparing { @marks.get(position - now.step.start) } else { none }}
-            is_compared={@is_comparing and position == now.step.position()}
+            mark={if @is_comparing { @marks.get(position - now.latest.start) } else { none }}
+            is_compared={@is_comparing and position == now.latest.position()}
           />
           if fate is some(:skipped(witness)) {
             <SkipButton
@@ -49,13 +49,13 @@ pub view Tape(search: Search, now: Snapshot, skip: Skip?, left: Int, columns: In
         class="word"
         class.done={now.is_done}
         class.away={skip is not none}
-        style.--at={now.step.start}
+        style.--at={now.latest.start}
       >
         for offset, mark in @marks key offset {
           <Tile
             letter={search.word[offset]}
             mark={if @is_comparing { mark } else { none }}
-            is_compared={@is_comparing and offset == now.step.offset}
+            is_compared={@is_comparing and offset == now.latest.offset}
           />
         }
       </div>

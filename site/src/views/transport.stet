@@ -61,7 +61,7 @@ pub view Transport(lesson: Lesson) {
 fn progress(lesson: Lesson, frame: Frame) -> Text {
   match frame {
     :building(entries) => "Entry {entries} of {lesson.most_entries()}"
-    :searching(steps) => "Step {steps.with_commas()} of {lesson.most_steps().with_commas()}"
+    :searching(number) => "Step {number.with_commas()} of {lesson.most_steps().with_commas()}"
     :finished => "Finished"
   }
 }

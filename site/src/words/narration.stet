@@ -11,7 +11,7 @@ pub fn describe(search: Search, now: Snapshot) -> Text {
     return "Finished. From {end} on, there’s no room for the word."
   }
 
-  step = now.step
+  step = now.latest
   seen = "{quote(search.text[step.position()])} at {step.position()}"
   index = step.entry else return "{seen} matches."
   outcome = if step.is_equal {
