@@ -1,8 +1,8 @@
 // Where we are in the lesson, whether it's playing, and what's being pointed at.
 import ./rules/lesson { Frame, Lesson }
-import ./rules/replay { Skip }
 import ./rules/search { Search }
 import ./rules/tables { Method }
+import ./rules/verdicts { Skip, skip_at }
 
 // A table's entry takes longer to read than a comparison does.
 pub table Speed | label: Str | per_entry: Duration | per_step: Duration {
@@ -61,7 +61,7 @@ pub fn position_pointed_in(method: Method) -> Int? {
 pub fn has_pin_in(method: Method) -> Bool { @pinned?.method == method }
 
 pub fn skip_pointed_in(search: Search) -> Skip? {
-  replay.skip_at(search, try position_pointed_in(search.method))
+  skip_at(search, try position_pointed_in(search.method))
 }
 
 pub fn hover(spot: Spot?) { @hovered = spot }

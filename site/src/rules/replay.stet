@@ -1,7 +1,6 @@
-// What there is to see of a search, after some of its steps.
+// What there is to see of a search, after some of its steps. What's true of a finished one is in
+// verdicts.stet and summary.stet.
 import ./letters { Mark }
-import ./occurrences { rules_out }
-import ./reads { was_read }
 import ./search { Search, moves_forward }
 import ./steps { Step, completed_before, completed_by }
 import ./verdicts { Fate, is_skipped, settles, verdict_at }
@@ -107,49 +106,4 @@ pub fn next_skip(search: Search, now: Snapshot) -> Int? {
 pub spec fn is_leap(search: Search, index: Int) -> Bool {
   next = search.steps[index].start + 1
   settles(search, index, next) and is_skipped(search, next)
-}
-
-// A position that was passed over by the jump `from` an earlier one, with the table's `entry`.
-pub data Skip { position: Int, witness: Int, from: Int, entry: Size }
-
-pub fn skip_at(search: Search, position: Int) -> Skip? {
-  claim (result is not none) == is_skipped(search, position)
-  claim if result is some(skip) {
-    skip.position == position
-      and rules_out(search.text, search.word, position, skip.witness)
-      and skip.from < position < skip.from + search.table[skip.entry].shift
-  }
-
-  // KMP blames the leftmost character that differs, with either table.
-  claim if search.method == :kmp and result is some(skip) {
-    every at in position..skip.witness { search.text[at] == search.word[at - position] }
-  }
-
-  // The search really made that jump, and had read the witness by then.
-  claim if result is some(skip) {
-    any index, step in search.steps {
-      step.start == skip.from
-        and step.entry == skip.entry
-        and was_read(search.steps, index + 1, skip.witness)
-    }
-  }
-
-  verdict = try verdict_at(search, position)
-  :skipped(witness) = verdict.fate else return none
-  step = search.step_at(verdict.step_number)
-  Skip { position, witness, from: step.start, entry: try step.entry }
-}
-
-// Whether the passage's letter at this position is part of a match.
-pub fn is_in_match(search: Search, position: Int) -> Bool {
-  claim result == any start in search.matches { start <= position < start + search.word.size }
-
-  begun = search.matches.partition_point(start => start <= position)
-  begun > 0 and position < search.matches[begun - 1] + search.word.size
-}
-
-pub fn begins_match(search: Search, position: Int) -> Bool {
-  claim result == search.matches.has(position)
-
-  search.matches.get(search.matches.partition_point(start => start < position)) == position
 }

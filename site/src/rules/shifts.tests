@@ -1,9 +1,9 @@
 import ./lesson { Lesson }
-import ./replay
+import ./letters
 import ./search { Search }
 import ./summary { Score }
 import ./textbook { Symbol, dna_passage, dna_word, spell }
-import ./letters
+import ./verdicts
 
 fn dna(own: OwnShifts) -> Lesson { Lesson(dna_passage, dna_word, own_shifts: own) }
 
@@ -15,7 +15,7 @@ test "a shorter shift costs Horspool comparisons, and leaves the other methods a
   horspool = changed.searches[2]
   expect summary.score(horspool)
     == Score { method: :horspool, comparisons: 25, tried: 10, skipped: 7, unread: 9 }
-  expect replay.skip_at(horspool, 10)?.witness == 15
+  expect verdicts.skip_at(horspool, 10)?.witness == 15
   expect horspool.book_table == usual.searches[2].table
   expect changed.searches[..2] == usual.searches[..2]
 }

@@ -49,6 +49,20 @@ pub fn book_comparisons(search: Search) -> Int? {
   Search(search.method, search.text, search.word, kmp_table: search.kmp_table).steps.size
 }
 
+// Whether the passage's letter at this position is part of a match.
+pub fn is_in_match(search: Search, position: Int) -> Bool {
+  claim result == any start in search.matches { start <= position < start + search.word.size }
+
+  begun = search.matches.partition_point(start => start <= position)
+  begun > 0 and position < search.matches[begun - 1] + search.word.size
+}
+
+pub fn begins_match(search: Search, position: Int) -> Bool {
+  claim result == search.matches.has(position)
+
+  search.matches.get(search.matches.partition_point(start => start < position)) == position
+}
+
 // The line through every step's number and the position that it read. An attempt reads in a
 // straight line, so its first and last steps are enough.
 pub fn route(search: Search) -> List<(Int, Int)> {

@@ -1,4 +1,4 @@
-// What a search decided about each position where the word might begin, and why.
+// What a finished search decided about each position where the word might begin, and why.
 import ./occurrences { occurs_at, rules_out }
 import ./reads { was_read }
 import ./search { Search, moves_forward }
@@ -37,6 +37,40 @@ pub fn verdict_at(search: Search, start: Int) -> Verdict? {
   }
 
   Verdict { step_number: index + 1, fate }
+}
+
+// A position that was passed over by the jump `from` an earlier one, with the table's `entry`.
+pub data Skip { position: Int, witness: Int, from: Int, entry: Size }
+
+pub fn skip_at(search: Search, position: Int) -> Skip? {
+  claim (result is not none) == is_skipped(search, position)
+  claim if result is some(skip) {
+    skip.position == position
+      and rules_out(search.text, search.word, position, skip.witness)
+      and skip.from < position < skip.from + search.table[skip.entry].shift
+  }
+
+  // A caption blames the verdict's witness and a lane blames this one, so they have to agree.
+  claim if result is some(skip) { verdict_at(search, position)?.fate == :skipped(skip.witness) }
+
+  // KMP blames the leftmost character that differs, with either table.
+  claim if search.method == :kmp and result is some(skip) {
+    every at in position..skip.witness { search.text[at] == search.word[at - position] }
+  }
+
+  // The search really made that jump, and had read the witness by then.
+  claim if result is some(skip) {
+    any index, step in search.steps {
+      step.start == skip.from
+        and step.entry == skip.entry
+        and was_read(search.steps, index + 1, skip.witness)
+    }
+  }
+
+  verdict = try verdict_at(search, position)
+  :skipped(witness) = verdict.fate else return none
+  step = search.step_at(verdict.step_number)
+  Skip { position, witness, from: step.start, entry: try step.entry }
 }
 
 // A witness has to differ from what the word needs, and the search has to have read it by then.

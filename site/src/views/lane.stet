@@ -38,7 +38,7 @@ pub view Lane(search: Search, step_number: Int, columns: Int) {
         <Heading search={search} now={@now}/>
         <p class="narration" aria-live={if player.is_playing { "off" } else { "polite" }}>
           if @skip is some(skip) {
-            <mark>{narration.explain_skip(search, skip)}</mark>
+            <mark>{narration.explain_skip(search, skip.position, skip.witness)}</mark>
           } else {
             {narration.describe(search, @now)}
           }

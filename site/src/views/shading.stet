@@ -1,8 +1,8 @@
 // The passage, with each character shaded by how often one method read it.
 import ../player { Spot }
 import ../rules/reads
-import ../rules/replay
 import ../rules/search { Search }
+import ../rules/summary
 import ../rules/verdicts { verdict_at }
 import ../words/methods
 import ../words/narration
@@ -81,8 +81,8 @@ view ShadedPassage(search: Search, counts: List<Int>) {
         role="presentation"
         id={if @pointed == position { "pointed" } else { none }}
         class="shade-{shade_of(counts[position]).name}"
-        class.matched={replay.is_in_match(search, position)}
-        class.begins={replay.begins_match(search, position)}
+        class.matched={summary.is_in_match(search, position)}
+        class.begins={summary.begins_match(search, position)}
         class.pointed={@pointed == position}
         class.witness={@witness == position}
         on.pointermove={player.hover(spot(position))}

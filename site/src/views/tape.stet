@@ -1,9 +1,9 @@
 // A stretch of the passage, with the word under it and the jumps over it.
 import ../player { Spot }
 import ../rules/letters { Mark, glyph }
-import ../rules/replay { Skip, Snapshot }
+import ../rules/replay { Snapshot }
 import ../rules/search { Search }
-import ../rules/verdicts { Fate }
+import ../rules/verdicts { Fate, Skip }
 
 // While a `skip` is being explained, a phantom of the word takes the place of the comparison.
 pub view Tape(search: Search, now: Snapshot, skip: Skip?, left: Int, columns: Int, on.reveal: Int) {

@@ -1,5 +1,5 @@
 // Says what a search is doing.
-import ../rules/replay { Skip, Snapshot }
+import ../rules/replay { Snapshot }
 import ../rules/search { Search }
 import ../rules/tables { Entry }
 import ../rules/verdicts { verdict_at }
@@ -34,23 +34,20 @@ fn describe_jump(entry: Entry, last: Str) -> Text {
   }
 }
 
-pub fn explain_skip(search: Search, skip: Skip) -> Text {
-  needed = search.word[skip.witness - skip.position]
-  "A match at {skip.position} would need {quote(needed)} at {skip.witness}, "
-    + "but the search had already read {quote(search.text[skip.witness])} there."
+pub fn explain_skip(search: Search, position: Int, witness: Int) -> Text {
+  needed = search.word[witness - position]
+  "A match at {position} would need {quote(needed)} at {witness}, "
+    + "but the search had already read {quote(search.text[witness])} there."
 }
 
 // What became of one position, once the search is over.
 pub fn describe_position(search: Search, position: Int, reads: Int) -> Text {
-  fate = if replay.skip_at(search, position) is some(skip) {
-    "Skipped. {explain_skip(search, skip)}"
-  } else {
-    match verdict_at(search, position)?.fate {
-      some(:found) => "A match begins here."
-      some(:failed(witness) | :skipped(witness)) =>
-        "The word was tried here, and failed on {quote(search.text[witness])} at {witness}."
-      none => "There’s no room for the word to begin here."
-    }
+  fate = match verdict_at(search, position)?.fate {
+    some(:found) => "A match begins here."
+    some(:failed(witness)) =>
+      "The word was tried here, and failed on {quote(search.text[witness])} at {witness}."
+    some(:skipped(witness)) => "Skipped. {explain_skip(search, position, witness)}"
+    none => "There’s no room for the word to begin here."
   }
 
   "{quote(search.text[position])} at {position} was {how_often(reads)}. {fate}"

@@ -13,7 +13,7 @@ test "the story of every position in each sample is the textbook's" {
   for run in samples[each(0..samples.size)].runs() {
     search = Search(run.method, run.text, run.word, kmp_table: run.kmp_table)
     for position, count in reads.tally(search.steps, run.text.size) {
-      blamed = replay.skip_at(search, position)?.witness
+      blamed = verdicts.skip_at(search, position)?.witness
       witness = run.witnesses(position).first_where(fair => blamed == fair)
       expect describe_position(search, position, count) == run.story(position, witness)
     }
