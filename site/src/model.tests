@@ -130,13 +130,13 @@ pub fn Run.table(self) -> List<Row> {
 pub fn Run.drawn(self, row: Row) -> Text {
   if @method != :kmp { return "{row.label} {row.shift}" }
   count = row.label.to_int() else panic("KMP's labels are counts")
-  in_book = match @kmp_table {
+  fallback = match @kmp_table {
     :prefix_function if count == 0 => "—"
     :prefix_function => "{textbook.prefix_function(@word)[count - 1]}"
     :knuth => "{textbook.knuth_next(@word)[count]}".replace("-", "−")
   }
 
-  "{row.label} {row.shift} {in_book}"
+  "{row.label} {row.shift} {fallback}"
 }
 
 // The row of the table that moves the word after this comparison, if it moves.

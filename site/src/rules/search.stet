@@ -8,7 +8,7 @@ import ./steps {
   Place, Step, advance, compare, completed_by, is_honest, is_in_order, is_justified, jump_is_safe,
   skips_no_match, start_after,
 }
-import ./tables { Entry, KmpTable, Method, is_safe_table, is_table_for }
+import ./tables { Entry, KmpTable, Method, is_safe_table, is_book_table }
 
 // The word moves by `table`, which is `book_table` with any shifts of the student's.
 pub type Search {
@@ -21,7 +21,7 @@ pub type Search {
   pub readonly steps: List<Step>,
   pub readonly matches: List<Int>,
 }
-  claim is_table_for(@method, @kmp_table, @word, @book_table)
+  claim is_book_table(@method, @kmp_table, @word, @book_table)
   claim is_safe_table(@method, @kmp_table, @word, @table)
   // The two have the same entries in the same order, and only Horspool's shifts can differ.
   claim @table.size == @book_table.size

@@ -2,7 +2,8 @@
 // under the word, what's the shortest slide that doesn't contradict it? The methods differ only in
 // which clue they use.
 //
-// An *offset* counts letters from where the word stood before it slid.
+// An *offset* counts letters from where the word stood before it slid. The *book's* table is the
+// one that's built here, before a student has changed any of its shifts.
 import json { Json }
 import ./letters { Letter }
 
@@ -153,7 +154,7 @@ pub spec fn is_safe_table(
 }
 
 // Every entry is the book's.
-pub spec fn is_table_for(
+pub spec fn is_book_table(
   method: Method,
   kmp_table: KmpTable,
   word: [Letter],
@@ -164,7 +165,7 @@ pub spec fn is_table_for(
 }
 
 pub fn build(method: Method, kmp_table: KmpTable, word: [Letter]) -> List<Entry> {
-  claim is_table_for(method, kmp_table, word, result)
+  claim is_book_table(method, kmp_table, word, result)
 
   clues_for(method, kmp_table, word).map(clue => entry_for(word, clue))
 }
@@ -178,7 +179,7 @@ pub proof fn shift_is_the_textbooks(
   table: [Entry],
   index: Size,
 ) {
-  require word.size > 0 and is_table_for(method, kmp_table, word, table) and index < table.size
+  require word.size > 0 and is_book_table(method, kmp_table, word, table) and index < table.size
 
   spec shift = table[index].shift
   spec last = word.size - 1

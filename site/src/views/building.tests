@@ -46,7 +46,7 @@ test "Knuth's entry shows what the failed character isn't, and the slides that i
   tab = Sample { passage: "abababacaba", word: "ababaca", kmp_table: :knuth }.open()
   tab.type("Progress", "4")
   expect shown(tab, :kmp, ".shift") == "1 1 3 3 5 ? ? ?"
-  expect shown(tab, :kmp, ".book") == "−1 0 −1 0 −1 ? ? ?"
+  expect shown(tab, :kmp, ".fallback") == "−1 0 −1 0 −1 ? ? ?"
   expect shown(tab, :kmp, ".clue .tile") == "a b a b not a ? ?"
   expect shown(tab, :kmp, ".slid small") == "✕ ✕ ✕ ✕ fits" and shown(tab, :kmp, ".mark-same") == ""
   for (slide, blamed) in [(1, 1), (2, 4), (3, 3), (4, 4)] {

@@ -14,7 +14,7 @@ dl { display: flex; flex-wrap: wrap; gap: 4px 2px; align-items: start }
 dt, dd { padding: 0 0.2em; font: inherit }
 dt { background: var(--tile); color: var(--ink) }
 dd { color: var(--method); font-weight: 700; transition: background-color 0.15s }
-.book { box-shadow: inset 0 1px var(--rule); color: var(--ink); font-weight: 400 }
+.fallback { box-shadow: inset 0 1px var(--rule); color: var(--ink); font-weight: 400 }
 
 .labels { padding: 1px 0; font-size: var(--entry-font, 0.78rem); line-height: 1.7; text-align: right }
 .labels > * { background: none; color: var(--faint); font-weight: 400 }
@@ -24,7 +24,7 @@ dd { color: var(--method); font-weight: 700; transition: background-color 0.15s 
 .blank dd { color: var(--rule); font-weight: 400 }
 
 .current { border-color: var(--method) }
-.current dt, .current .book { background: var(--method-wash) }
+.current dt, .current .fallback { background: var(--method-wash) }
 .current .shift { background: var(--method); color: var(--sheet) }
 
 label { display: block; margin: 0; color: inherit; font: inherit; cursor: text }

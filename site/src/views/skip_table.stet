@@ -1,5 +1,5 @@
 import ../rules/search { Search }
-import ../words/methods { book_label, book_number, clue_label, table_heading }
+import ../words/methods { fallback_label, fallback_number, clue_label, table_heading }
 import ./shift_field { ShiftField }
 
 // Draws the very table that the search uses, or else the book's, which can't be changed. Only its
@@ -18,7 +18,7 @@ pub view SkipTable(search: Search, filled: Int, current: Int?, is_books: Bool = 
         <div class="labels">
           <dt>"matched"</dt>
           <dd>"shift"</dd>
-          <dd data-tip="Characters matched, minus shift">{book_label(search.kmp_table)}</dd>
+          <dd data-tip="Characters matched, minus shift">{fallback_label(search.kmp_table)}</dd>
         </div>
       }
       for i, entry in @entries key i {
@@ -43,8 +43,8 @@ pub view SkipTable(search: Search, filled: Int, current: Int?, is_books: Bool = 
           if entry.shift != book.shift {
             <dd class="own" id="own-{i}"><b>"yours"</b>" book {book.shift}"</dd>
           }
-          if book_number(entry) is some(number) {
-            <dd class="book">
+          if fallback_number(entry) is some(number) {
+            <dd class="fallback">
               if i < filled { {number} } else { "?" }
             </dd>
           }

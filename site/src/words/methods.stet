@@ -28,13 +28,14 @@ pub fn clue_label(clue: Clue) -> Text {
   }
 }
 
-pub table book_label(kmp_table: KmpTable) -> Str {
+// The last row of KMP's table is the count that it falls back to: characters matched, minus shift.
+pub table fallback_label(kmp_table: KmpTable) -> Str {
   :prefix_function => "π"
   :knuth           => "next"
 }
 
-// What a book prints for one of KMP's entries. The prefix function isn't defined at 0.
-pub fn book_number(entry: Entry) -> Text? {
+// Only KMP's entries have one. The prefix function isn't defined at 0.
+pub fn fallback_number(entry: Entry) -> Text? {
   if entry.clue == :matched(0) { return "—" }
   number = (try entry.clue.matched_count()) - entry.shift
   if number < 0 { "−{-number}" } else { "{number}" }
