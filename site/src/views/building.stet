@@ -3,7 +3,7 @@ import ../rules/lesson { Lesson }
 import ../rules/search { Search }
 import ../words/entries { answer, question }
 import ../words/methods
-import ./skip_table { SkipTable }
+import ./skip_table { BookTable }
 import ./staircase_chart { Staircase }
 
 pub view Building(lesson: Lesson, entries: Int) {
@@ -27,7 +27,7 @@ view Workshop(search: Search, filled: Int) {
       </div>
       <p>{methods.idea(search.method)}</p>
     </hgroup>
-    <SkipTable search={search} filled={filled} current={filled - 1} is_books={true}/>
+    <BookTable search={search} filled={filled}/>
     <p class="explanation" class.longer={search.method == :kmp and search.kmp_table == :knuth}>
       <strong>{question(entry, search.word)}</strong>" {answer(entry, search.word)}"
     </p>

@@ -9,7 +9,7 @@ import ../setup
 import ../words/methods
 import ../words/narration
 import ./overview { Overview }
-import ./skip_table { SkipTable }
+import ./skip_table { LaneTable }
 import ./tape { Tape }
 
 pub fn bring_into_view(method: Method) { Window.scroll_into_view("lane-{method.name}") }
@@ -44,9 +44,8 @@ pub view Lane(search: Search, step_number: Int, columns: Int) {
           }
         </p>
       </div>
-      <SkipTable
+      <LaneTable
         search={search}
-        filled={search.table.size}
         current={if @skip is some(skip) { skip.entry } else { @now.latest.entry }}
       />
     </div>

@@ -7,7 +7,7 @@ import ../setup
 import ../words/methods { clue_label }
 import ../words/refusals
 
-pub view ShiftField(index: Int, shift: Int, book: Entry) {
+pub view ShiftField(id: HtmlName, described_by: HtmlName?, shift: Int, book: Entry) {
   var draft: Text? = none
   var refusal: Refusal? = none
 
@@ -18,7 +18,7 @@ pub view ShiftField(index: Int, shift: Int, book: Entry) {
     restart if running
 
     await next_draw()
-    focused = document.query_selector("#shift-{index}:focus") else return
+    focused = document.query_selector("#{id}:focus") else return
     if focused.as<HTMLInputElement>() is some(field) { field.select() }
   }
 
@@ -36,9 +36,9 @@ pub view ShiftField(index: Int, shift: Int, book: Entry) {
 
   // It doesn't ask for a keypad of digits, since an iPhone's has no Enter.
   <input
-    id="shift-{index}"
+    id={id}
     aria-label="Shift for {clue_label(book.clue)}"
-    aria-describedby={if shift == book.shift { none } else { "own-{index}" }}
+    aria-describedby={described_by}
     autocomplete="off"
     spellcheck="false"
     enterkeyhint="done"
@@ -58,7 +58,7 @@ pub view ShiftField(index: Int, shift: Int, book: Entry) {
 
   // This floats, or else the tape would move from under a click as it went away.
   if @refusal is some(refusal) {
-    <floating.Panel id="refusal-{index}" anchor={:element("#shift-{index}")}>
+    <floating.Panel id="{id}-refusal" anchor={:element("#{id}")}>
       <p role="alert">{refusals.explain(refusal, book)}</p>
     </floating.Panel>
   }

@@ -154,6 +154,9 @@ fn marked(tab: BrowserTab) -> List<Text> { tab.texts(css(".entry:has(.own) :is(d
 test "a changed entry is marked, until the book's number is typed or all are put back" {
   tab = open_changed()
   expect marked(tab) == ["other", "yours book 8"]
+  mark_id = tab.attribute(other, "aria-describedby") else panic("the field doesn't name its mark")
+  expect tab.texts(css("#{mark_id}")) == ["yours book 8"]
+  expect tab.attribute("Shift for G", "aria-describedby") is none
   enter_shift(tab, "G", "1")
   expect marked(tab) == ["other", "yours book 8", "G", "yours book 2"]
   enter_shift(tab, "other", "8")

@@ -1,18 +1,41 @@
+// A method's table, drawn as a strip of entries.
 import ../rules/search { Search }
-import ../words/methods { fallback_label, fallback_number, clue_label, table_heading }
+import ../rules/tables { Entry }
+import ../words/methods { clue_label, fallback_label, fallback_number, table_heading }
 import ./shift_field { ShiftField }
 
-// Draws the very table that the search uses, or else the book's, which can't be changed. Only its
-// first `filled` entries have their numbers.
-pub view SkipTable(search: Search, filled: Int, current: Int?, is_books: Bool = false) {
-  live entries = if is_books { search.book_table } else { search.table }
-  live can_change = search.method == :horspool and not is_books
+// The book's table as it's being built. Only its first `filled` entries have their numbers.
+pub view BookTable(search: Search, filled: Int) {
+  <Strip search={search}>
+    for i, entry in search.book_table key i {
+      <FixedEntry entry={entry} is_current={i == filled - 1} is_blank={i >= filled}/>
+    }
+  </Strip>
+}
 
+// The very table that the search uses. Only Horspool's shifts can be changed.
+pub view LaneTable(search: Search, current: Int?) {
+  if search.method == :horspool {
+    <Strip search={search} hint=" (try your own)">
+      for i, entry in search.table key i {
+        <EditableEntry
+          index={i}
+          shift={entry.shift}
+          book={search.book_table[i]}
+          is_current={current == i}
+        />
+      }
+    </Strip>
+  } else {
+    <Strip search={search}>
+      for i, entry in search.table key i { <FixedEntry entry={entry} is_current={current == i}/> }
+    </Strip>
+  }
+}
+
+view Strip(search: Search, hint: Str = "", children: view()) {
   <figure class="skip-table">
-    <figcaption>
-      {table_heading(search.method)}
-      if @can_change { " (try your own)" }
-    </figcaption>
+    <figcaption>"{table_heading(search.method)}{hint}"</figcaption>
     <dl>
       if search.method == :kmp {
         <div class="labels">
@@ -21,35 +44,42 @@ pub view SkipTable(search: Search, filled: Int, current: Int?, is_books: Bool = 
           <dd data-tip="Characters matched, minus shift">{fallback_label(search.kmp_table)}</dd>
         </div>
       }
-      for i, entry in @entries key i {
-        book = search.book_table[i]
-        <div class="entry" class.current={current == i} class.blank={i >= filled}>
-          <dt>
-            if @can_change {
-              <label for="shift-{i}">{clue_label(entry.clue)}</label>
-            } else {
-              {clue_label(entry.clue)}
-            }
-          </dt>
-          <dd class="shift">
-            if i >= filled {
-              "?"
-            } else if @can_change {
-              <ShiftField index={i} shift={entry.shift} book={book}/>
-            } else {
-              "{entry.shift}"
-            }
-          </dd>
-          if entry.shift != book.shift {
-            <dd class="own" id="own-{i}"><b>"yours"</b>" book {book.shift}"</dd>
-          }
-          if fallback_number(entry) is some(number) {
-            <dd class="fallback">
-              if i < filled { {number} } else { "?" }
-            </dd>
-          }
-        </div>
-      }
+      children()
     </dl>
   </figure>
+}
+
+view FixedEntry(entry: Entry, is_current: Bool, is_blank: Bool = false) {
+  <div class="entry" class.current={is_current} class.blank={is_blank}>
+    <dt>{clue_label(entry.clue)}</dt>
+    <dd class="shift">
+      if is_blank { "?" } else { "{entry.shift}" }
+    </dd>
+    if fallback_number(entry) is some(number) {
+      <dd class="fallback">
+        if is_blank { "?" } else { {number} }
+      </dd>
+    }
+  </div>
+}
+
+view EditableEntry(index: Int, shift: Int, book: Entry, is_current: Bool) {
+  field_id: HtmlName = "shift-{index}"
+  mark_id: HtmlName = "own-{index}"
+  is_own = shift != book.shift
+
+  <div class="entry" class.current={is_current}>
+    <dt><label for={field_id}>{clue_label(book.clue)}</label></dt>
+    <dd class="shift">
+      <ShiftField
+        id={field_id}
+        described_by={if is_own { mark_id } else { none }}
+        shift={shift}
+        book={book}
+      />
+    </dd>
+    if is_own {
+      <dd class="own" id={mark_id}><b>"yours"</b>" book {book.shift}"</dd>
+    }
+  </div>
 }
