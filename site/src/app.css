@@ -1,16 +1,11 @@
-main, .below-form { display: grid; grid-template-columns: minmax(0, 1fr); gap: 0.9rem; align-content: start }
-main { max-width: 82rem; margin: 0 auto; padding: 1.1rem clamp(0.6rem, 2vw, 1.5rem) 0 }
-.below-form { padding-bottom: 2rem }
-
-/* However short a chapter is, the page can scroll until the stage's bar is at the top. Otherwise
-   the browser would scroll back as it opened, or drop its scrollbar, and move the bar's buttons. */
-@media screen {
-  .below-form { min-height: calc(100lvh + 1px) }
-}
-
-/* In a window this low the bar doesn't stick, so it can be scrolled partly out of sight. */
-@media screen and (height < 520px) {
-  .below-form { min-height: calc(100lvh + 9rem) }
+main {
+  display: grid;
+  grid-template-columns: minmax(0, 1fr);
+  gap: 0.9rem;
+  align-content: start;
+  max-width: 82rem;
+  margin: 0 auto;
+  padding: 1.1rem clamp(0.6rem, 2vw, 1.5rem) 0;
 }
 
 header { display: flex; flex-wrap: wrap; gap: 0.2rem 1.2rem; align-items: baseline; overflow-x: clip }

@@ -4,7 +4,7 @@ import ./copier { BrowserCopier, Copier }
 import ./keys
 import ./setup
 import ./views/query_form { QueryForm }
-import ./views/stage { Stage }
+import ./views/stage { ScrollRoom, Stage }
 
 with Copier = BrowserCopier {}
 
@@ -15,7 +15,7 @@ view Page() {
       <p>"Three ways to find a word in a passage, and why two of them can safely jump."</p>
     </header>
     <QueryForm/>
-    <div class="below-form">
+    <ScrollRoom>
       if setup.prepared is :ready(lesson) {
         <Stage lesson={lesson}/>
       }
@@ -23,7 +23,7 @@ view Page() {
         <p>"Positions count from 0, and ␣ is a space or a line break."</p>
         <shortcuts.Sheet commands={keys.commands}/>
       </footer>
-    </div>
+    </ScrollRoom>
     <tooltips.Tooltips/>
   </main>
 }

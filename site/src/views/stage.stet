@@ -33,6 +33,13 @@ action focus_stage(click: browser.PointerEvent) {
   Window.focus("stage")
 }
 
+// This holds the stage and everything after it. However short those are, it lets the page scroll
+// until the bar is at the top. Otherwise the browser would scroll back as a short chapter opened,
+// or drop its scrollbar, and the bar's buttons would move from under the pointer.
+pub view ScrollRoom(children: view()) {
+  <div class="scroll-room">children()</div>
+}
+
 pub view Stage(lesson: Lesson) {
   <div class="stage" id="stage" tabindex="-1">
     <div class="bar">

@@ -59,6 +59,9 @@ test "Back twice from the first step shows the tables, and Step twice returns" {
   expect progress(tab) == "Step 1 of 148"
 }
 
+// This is from stage.css.
+const least_height_to_stick = 520
+
 // The bar sticks to the top of all but the last two. The tallest has room for a whole chapter.
 const windows = [
   (1440, 900, Pointer.mouse), (1024, 768, Pointer.mouse), (2560, 1300, Pointer.mouse),
@@ -80,7 +83,7 @@ fn scroll(tab: BrowserTab, control: Str, how_far: Scroll, height: Int) {
   wheel(tab, -9000.0)
   below = center(tab, control).y
   least = max(below - F64(height - 4), 0.0)
-  most = if height < 520 { below - 4.0 } else { 9000.0 }
+  most = if height < least_height_to_stick { below - 4.0 } else { 9000.0 }
   wheel(tab, match how_far {
     :least => least
     :halfway => (least + below) / 2.0
