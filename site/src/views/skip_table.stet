@@ -35,7 +35,7 @@ pub view LaneTable(search: Search, current: Int?) {
 
 view Strip(search: Search, hint: Str = "", children: view()) {
   <figure class="skip-table">
-    <figcaption>"{table_heading(search.method)}{hint}"</figcaption>
+    <figcaption>{table_heading(search.method)}{hint}</figcaption>
     <dl>
       if search.method == :kmp {
         <div class="labels">
