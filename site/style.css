@@ -42,8 +42,29 @@ hgroup p { margin: 0; color: var(--faint); font-size: 0.9rem }
   *, ::before, ::after { animation: none !important; transition: none !important }
 }
 
-/* A high-contrast theme would remove the marks that the lesson is made of. So the panels and their
-   keys do their own coloring, with the theme's colors for all that isn't a mark. */
+/* High contrast.
+
+   Such a theme would remove the marks that the lesson is made of. So the panels and their keys do
+   their own coloring, with the theme's colors for all that isn't a mark. A new mark needs these:
+
+   - Draw it inside a .panel or a .legend, in colors from the top of this sheet. That's often enough.
+   - If it's too faint there, make its color or strength a variable, and give that both values here.
+   - Only if it has to be drawn another way, put a forced-colors block beside its rule, and say why.
+   - If no scene in test/contrast.mjs shows it, add one. That script finds what's lost or too faint. */
+
+:root {
+  --unread: light-dark(#8d8371, #847a6a);
+  --space-glyph: color-mix(in srgb, var(--faint) 60%, transparent);
+  --blank: var(--rule);
+  --on-shade: var(--ink);
+  --row-tint: 14%;
+  --jump-tint: 40%;
+  --under-route-opacity: 0.45;
+  --ahead-opacity: 1;
+  --picked: var(--sheet);
+  --on-picked: var(--ink);
+}
+
 @media (forced-colors: active) {
   :root {
     --paper: Canvas;
@@ -52,10 +73,37 @@ hgroup p { margin: 0; color: var(--faint); font-size: 0.9rem }
     --faint: color-mix(in srgb, CanvasText 80%, Canvas);
     --rule: color-mix(in srgb, CanvasText 42%, Canvas);
     --tile: color-mix(in srgb, CanvasText 10%, Canvas);
+
+    /* Even quiet text has to be easy to read: an unread character, a tape's ␣ and an entry's "?". */
+    --unread: color-mix(in srgb, var(--ink) 65%, var(--sheet));
+    --space-glyph: var(--faint);
+    --blank: var(--faint);
+
+    /* The theme's own text color might not show on the first three shades. */
+    --on-shade: light-dark(black, white);
+
+    /* These are stronger: an attempt's lit row, an earlier jump's arc and the plain search's route. */
+    --row-tint: 30%;
+    --jump-tint: 70%;
+    --under-route-opacity: 0.7;
+
+    /* --rule is stronger here, so the line ahead of a search would look like the part it has covered. */
+    --ahead-opacity: 0.5;
+
+    /* The theme gives every button the same border, so only its highlight can mark the picked example. */
+    --picked: Highlight;
+    --on-picked: HighlightText;
   }
 
   .panel, .legend, mark { forced-color-adjust: none }
+
+  /* Stet's own parts in a panel, such as the scoreboard, take their colors from these. */
   .panel { --foreground: var(--ink); --muted-foreground: var(--faint); --border: var(--rule); --ring: var(--ink) }
+
+  /* Controls are still the theme's to draw. A plain button only covers a mark or a cell, so it has no edge. */
   .panel :is(select, button:not(.plain)) { forced-color-adjust: auto }
   .panel button.plain { border: 0 }
+
+  /* The theme would draw Play like the buttons beside it. */
+  .transport .primary { forced-color-adjust: none; background: ButtonText; color: ButtonFace }
 }

@@ -17,14 +17,8 @@ h3 { margin: 0; color: var(--method); font: 600 1.1rem var(--font-heading) }
 .rows:not(:focus-within) :global(.is-current) { outline: none; box-shadow: none }
 
 .rows :global(tr:hover td), .rows:focus-within :global(tr:has(.is-current) td) {
-  background: color-mix(in srgb, var(--method) 14%, var(--sheet));
+  background: color-mix(in srgb, var(--method) var(--row-tint), var(--sheet));
 }
 
 /* Each button fills its cell, so that a click anywhere in a row chooses it. */
 .rows button { display: block; width: 100%; height: 1.9rem; min-height: 0; padding: 0 0 0 0.35rem; background: none; font: inherit; text-align: left }
-
-@media (forced-colors: active) {
-  .rows :global(tr:hover td), .rows:focus-within :global(tr:has(.is-current) td) {
-    background: color-mix(in srgb, var(--method) 30%, var(--sheet));
-  }
-}

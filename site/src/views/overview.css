@@ -1,6 +1,6 @@
 .overview { position: relative; height: 14px; margin-top: 0.3rem }
 svg { position: absolute; top: 3px; width: 100%; height: 8px; overflow: visible }
-.ahead { fill: var(--rule) }
+.ahead { fill: var(--rule); opacity: var(--ahead-opacity) }
 .covered { fill: var(--method) }
 .found { stroke: var(--same); stroke-width: 6 }
 
@@ -11,7 +11,3 @@ svg { position: absolute; top: 3px; width: 100%; height: 8px; overflow: visible 
 input { position: absolute; top: -5px; width: 100%; height: 24px; min-height: 0; margin: 0; opacity: 0; cursor: ew-resize }
 input::-webkit-slider-thumb { width: max(var(--in-view), 1.5rem); border-radius: 0 }
 input::-moz-range-thumb { width: max(var(--in-view), 1.5rem); border-radius: 0 }
-
-@media (forced-colors: active) {
-  .ahead { opacity: 0.5 }
-}

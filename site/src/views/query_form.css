@@ -9,15 +9,11 @@ textarea { min-height: 3.9rem; max-height: 7.5rem }
 .examples span { margin-right: 0.2rem; color: var(--faint); font-size: 0.85rem }
 .examples button { border: 1px solid var(--rule); border-radius: 1rem; background: none; box-shadow: none }
 .examples button:hover { background: var(--sheet) }
-.examples button[aria-pressed="true"] { border-color: var(--ink); background: var(--sheet); color: var(--ink) }
+.examples button[aria-pressed="true"] { border-color: var(--ink); background: var(--picked); color: var(--on-picked) }
 
 .kmp-table { display: flex; gap: 0.6rem; align-items: center; align-self: start; white-space: nowrap }
 select { flex: 1; min-width: 0; background-color: var(--sheet) }
 
 @media (max-width: 640px) {
   .query { grid-template-columns: minmax(0, 1fr) }
-}
-
-@media (forced-colors: active) {
-  .examples button[aria-pressed="true"] { background: Highlight; color: HighlightText }
 }

@@ -7,12 +7,8 @@ svg { grid-area: 1 / 2; width: 100%; height: 100%; overflow: visible; border: so
 polyline { fill: none; stroke: var(--method); stroke-width: 2; stroke-linejoin: round; vector-effect: non-scaling-stroke }
 
 /* KMP often takes the plain search's route, which has to show from underneath. */
-polyline.method-plain { stroke-width: 5; opacity: 0.45 }
+polyline.method-plain { stroke-width: 5; opacity: var(--under-route-opacity) }
 
 /* Every route climbs to the right, so this corner is free. */
 ul { grid-area: 1 / 2; place-self: end; margin: 0 0 0.3rem; padding: 0; list-style: none; text-align: right }
 li { margin: 0; color: var(--method); font-weight: 600 }
-
-@media (forced-colors: active) {
-  polyline.method-plain { opacity: 0.7 }
-}

@@ -16,10 +16,10 @@ p { margin: 0 }
 .passage span { padding-block: 0.16em }
 @keyframes develop { from { filter: grayscale(1); opacity: 0.2 } }
 
-.shade-unread { color: light-dark(#8d8371, #847a6a) }
-.shade-once { background: light-dark(#fde9c0, #45351b) }
-.shade-twice { background: light-dark(#f9bf77, #7d4a17) }
-.shade-few { background: light-dark(#f08c4b, #ad5417) }
+.shade-unread { color: var(--unread) }
+.shade-once { background: light-dark(#fde9c0, #45351b); color: var(--on-shade) }
+.shade-twice { background: light-dark(#f9bf77, #7d4a17); color: var(--on-shade) }
+.shade-few { background: light-dark(#f08c4b, #ad5417); color: var(--on-shade) }
 .shade-several { background: light-dark(#c4402c, #f08c4b); color: var(--sheet) }
 .shade-many { background: light-dark(#701c3a, #ffd9a8); color: var(--sheet) }
 
@@ -58,9 +58,3 @@ small { color: var(--faint); font-size: inherit }
 .legend ul { display: flex; margin: 0; padding: 0; overflow: hidden; border-radius: 4px; background: var(--sheet); color: var(--ink); list-style: none }
 .legend .begins { padding-left: 0.7em }
 .legend li { margin: 0; padding: 0 0.6rem }
-
-@media (forced-colors: active) {
-  /* A theme's own text color might not show on a shade. */
-  :is(.shade-once, .shade-twice, .shade-few):not(.witness) { color: light-dark(black, white) }
-  .shade-unread { color: color-mix(in srgb, var(--ink) 65%, var(--sheet)) }
-}

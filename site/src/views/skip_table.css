@@ -21,7 +21,7 @@ dd { color: var(--method); font-weight: 700; transition: background-color 0.15s 
 
 .blank { border-style: dashed }
 .blank dt { background: none; color: var(--faint) }
-.blank dd { color: var(--rule); font-weight: 400 }
+.blank dd { color: var(--blank); font-weight: 400 }
 
 .current { border-color: var(--method) }
 .current dt, .current .fallback { background: var(--method-wash) }
@@ -34,7 +34,3 @@ label { display: block; margin: 0; color: inherit; font: inherit; cursor: text }
 .entry:has(.own) { border-color: var(--ink) }
 .own { padding: 0.1em 0.3em; box-shadow: inset 0 1px var(--rule); color: var(--ink); font: 0.7rem / 1.25 var(--font-sans) }
 .own b { display: block }
-
-@media (forced-colors: active) {
-  .blank dd { color: var(--faint) }
-}

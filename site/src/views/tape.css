@@ -54,9 +54,15 @@
 }
 
 .word .tile { background: var(--method-wash); color: var(--method); font-weight: 700 }
-.space { color: color-mix(in srgb, var(--faint) 60%, transparent) }
+.space { color: var(--space-glyph) }
 .done { opacity: 0.45 }
 .away { opacity: 0 }
+
+/* Faded letters would be too faint for a high-contrast theme, so a finished word turns gray there. */
+@media (forced-colors: active) {
+  .done { opacity: 1 }
+  .done .tile { background: none; color: var(--faint); font-weight: 400 }
+}
 
 .phantom { transition-duration: 0.1s }
 .phantom .tile:not(.compared) { background: none; color: var(--faint); outline: 1px dashed; outline-offset: -1px }
@@ -87,7 +93,7 @@
   --rise: min(1.25rem, 0.2rem + var(--shift) * 0.3rem);
   width: calc(var(--shift) * var(--cell));
   height: var(--rise);
-  border: 1.5px solid color-mix(in srgb, var(--method) 40%, var(--sheet));
+  border: 1.5px solid color-mix(in srgb, var(--method) var(--jump-tint), var(--sheet));
   border-bottom: 0;
   border-radius: 50% 50% 0 0 / 100% 100% 0 0;
   pointer-events: none;
@@ -118,10 +124,3 @@
 .legend li { display: flex; gap: 0.4rem; align-items: center; margin: 0; color: var(--faint); font-size: 0.82rem }
 .legend span { flex: none }
 .swatch { width: 0.75rem; height: 0.85rem; border-radius: 3px }
-
-@media (forced-colors: active) {
-  .space { color: var(--faint) }
-  .done { opacity: 1 }
-  .done .tile { background: none; color: var(--faint); font-weight: 400 }
-  .jump:not(.latest) { border-color: color-mix(in srgb, var(--method) 70%, var(--sheet)) }
-}

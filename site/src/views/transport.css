@@ -14,7 +14,3 @@ select { width: auto }
   .buttons { flex-basis: 100% }
   .buttons button:not(.icon) { flex: 1 }
 }
-
-@media (forced-colors: active) {
-  .primary { forced-color-adjust: none; background: ButtonText; color: ButtonFace }
-}
