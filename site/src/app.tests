@@ -1,9 +1,38 @@
 // Whole lessons, from the form to the last chapter. A test of one part goes beside that part.
 import test_tabs { css, open_tab, role, wait }
 import ./model { Sample }
-import ./reading { enter_shift, lane_entries, open_with, progress, see_results, shown }
+import ./reading {
+  comparison_counts, enter_shift, lane_entries, open_with, progress, see_results, shown,
+}
 
 with test_tabs
+
+test "README.md's first lesson comes out as it says" {
+  set_time_limit(120s)
+  tab = open_with("a bandana, a banana", "banana")
+  expect progress(tab) == "Entry 1 of 7"
+  for _ in 0..6 { tab.click("Step") }
+  expect shown(tab, :kmp, ".shift") == "1 1 2 3 4 5 6"
+  expect shown(tab, :horspool, ".entry > *") == "other 6 b 5 a 2 n 1"
+
+  tab.click("Step")
+  expect progress(tab) == "Step 1 of 22"
+  expect shown(tab, :horspool, ".narration")
+    == "“d” at 5 isn’t “a”. With “d” over the word’s end, slide 6."
+  tab.hover(reading.skip_button(:horspool, 3))
+  expect shown(tab, :horspool, ".narration")
+    == "A match at 3 would need “n” at 5, but the search had already read “d” there."
+
+  tab.click("See what was read")
+  expect tab.texts(css(".shading .found")) == List.filled(3, "1 match, at 13")
+  expect comparison_counts(tab) == ["22", "20", "10"]
+
+  for control in ["Slide the word", "Shift for other"] { tab.click(control) }
+  for key in ["1", "enter"] { tab.press(key) }
+  tab.click("See what was read")
+  expect tab.texts(css(".shading .found")) == List.filled(3, "1 match, at 13")
+  expect comparison_counts(tab) == ["22", "20", "17"]
+}
 
 test "one character can be searched for itself" {
   tab = open_with("👍🏽", "👍🏽")
@@ -31,7 +60,7 @@ test "Ignore case reaches Horspool's table, a changed shift and the book's count
   enter_shift(tab, "b", "2")
   tab.click("See what was read")
   expect tab.texts(css(".shading .found")) == List.filled(3, "2 matches, at 8, 15")
-  expect tab.texts(css(".summary tbody tr > :nth-child(2)"))[2] == "29"
+  expect comparison_counts(tab)[2] == "29"
   expect shown(tab, :horspool, "td:first-child") == "0 1 3 5 6 8 10 12 13 15"
   expect tab.texts(css(".remark"))
     == ["Horspool used your shifts. With the book’s, it makes 19 comparisons."]
@@ -53,7 +82,7 @@ test "a word of one letter has nothing to skip, and no shift but 1" {
   ]
 
   tab.click("See what was read")
-  expect tab.texts(css(".summary tbody tr > :nth-child(2)")) == ["6", "6", "6"]
+  expect comparison_counts(tab) == ["6", "6", "6"]
   expect tab.texts(css(".shading .found")) == List.filled(3, "3 matches, at 1, 3, 5")
 }
 
@@ -62,7 +91,7 @@ test "a match that crosses the end of what's searched isn't found" {
   tab = see_results(Sample { passage: "-".repeat(2999) + "ab", word: "ab" }.open())
   expect tab.texts(role(:alert)) == ["Only the first 3,000 characters of the passage are searched."]
   expect tab.texts(css(".shading .found")) == List.filled(3, "No matches")
-  expect tab.texts(css(".summary tbody tr > :nth-child(2)")) == ["2,999", "2,999", "1,500"]
+  expect comparison_counts(tab) == ["2,999", "2,999", "1,500"]
 }
 
 test "the longest lesson can be seen to its end" {

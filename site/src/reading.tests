@@ -70,6 +70,11 @@ pub fn lane_entries(tab: BrowserTab, method: Method, selector: Str) -> Text {
     .join(" ")
 }
 
+// The scoreboard's column of comparisons.
+pub fn comparison_counts(tab: BrowserTab) -> List<Text> {
+  tab.texts(css(".summary tbody tr > :nth-child(2)"))
+}
+
 // A target in one method's shaded passage. With a `class`, it matches only if it has that too.
 pub fn character(method: Method, position: Int, class: Str? = none) -> Text {
   selector = ".method-{method.name} .passage span:nth-of-type({position + 1})"

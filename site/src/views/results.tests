@@ -1,6 +1,8 @@
 import test_tabs { css, open_tab }
 import ../model { Sample, dna, samples }
-import ../reading { character, open_with, see_results, shown, skip_button, try_shift }
+import ../reading {
+  character, comparison_counts, open_with, see_results, shown, skip_button, try_shift,
+}
 import ../rules/tables { KmpTable }
 
 with test_tabs
@@ -88,7 +90,7 @@ test "every result follows a changed shift, and the scoreboard gives the book's 
   tab = see_results(dna.open())
   try_shift(tab, "other", "3")
   tab.click("See what was read")
-  expect tab.texts(css(".summary tbody tr > :nth-child(2)")) == ["30", "19", "25"]
+  expect comparison_counts(tab) == ["30", "19", "25"]
   expect tab.texts(css(".summary tbody tr"))[2] == "Boyer–Moore–Horspool 25 10 7 9"
   expect tab.texts(css(".remark"))
     == ["Horspool used your shifts. With the book’s, it makes 21 comparisons."]
